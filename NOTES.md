@@ -1,0 +1,18 @@
+# Notes
+
+## Open questions
+- **How wide is the cycle counter?** SPEC.md doesn't say. It's 32 bits here, so a deadline can be up
+  to 2^31 - 1 cycles ahead.
+- **What about a deadline that has already passed?** On a counter that wraps, it can't be told from
+  one that's more than half the range ahead, so it's refused too. It isn't fired late.
+
+## Rules that must always hold
+1. An event fires on exactly the cycle that I set, and the clock never runs past one that's pending.
+2. Events fire in the order that a plain scan of a list with an unbounded clock would give, even
+   across a wrap.
+3. Events that are due together fire in the order that I scheduled them, however long ago that was.
+   One that I rescheduled counts as newly added.
+4. No event is lost or fired twice, and one that I cancelled never fires.
+5. A deadline that's half the counter's range or more ahead is refused, and the refusal changes
+   nothing. Every nearer one is accepted.
+6. Once my queue is set up, it allocates nothing.
