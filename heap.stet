@@ -1,0 +1,111 @@
+// A four-ary heap of deadlines, with an index of where each timer sits in it, so that one can be
+// moved or removed in place.
+//
+// The caller has to keep all the deadlines less than half the counter's range apart, since they
+// have no order otherwise.
+
+import ./order { Rank }
+
+type Entry { rank: Rank, timer: u32 }
+
+pub type DeadlineHeap {
+  // There's room for every timer. The first `size` entries are the heap, and the children of the
+  // one at i are at 4i + 1 to 4i + 4.
+  entries: List<Entry> = [],
+  pub readonly size: Size = 0,
+  // Where each timer is in `entries`, if it has a deadline.
+  positions: List<u32?> = [],
+  next_ticket: u32 = 0,
+}
+
+pub fn DeadlineHeap.new() -> DeadlineHeap { DeadlineHeap {} }
+
+// Makes room for another timer, and returns its number. Nothing else here allocates.
+pub fn DeadlineHeap.add_timer(edit self) -> u32 {
+  timer = u32(@positions.size)
+  @positions.push(none)
+  @entries.push(Entry { rank: Rank(0, 0), timer })
+  timer
+}
+
+pub fn DeadlineHeap.deadline(self, timer: u32) -> u32? {
+  @entries[try @positions[timer]].rank.deadline()
+}
+
+pub fn DeadlineHeap.first_deadline(self) -> u32? {
+  if @size == 0 { none } else { @entries[0].rank.deadline() }
+}
+
+// Gives a timer its deadline, in place of any that it had. It goes behind the others that have the
+// same one.
+pub fn DeadlineHeap.set(edit self, timer: u32, deadline: u32) {
+  entry = Entry { rank: Rank(deadline, @next_ticket), timer }
+  @next_ticket += 1
+  if @positions[timer] is some(at) {
+    @replace_at(at, entry)
+  } else {
+    @size += 1
+    @sift_up(@size - 1, entry)
+  }
+}
+
+// Returns false if the timer had no deadline.
+pub fn DeadlineHeap.remove(edit self, timer: u32) -> Bool {
+  at = @positions[timer].take() else return false
+  @size -= 1
+  if at < @size { @replace_at(at, @entries[@size]) }
+  true
+}
+
+// Removes the timer that comes first, and returns it.
+pub fn DeadlineHeap.pop(edit self) -> u32 {
+  require @size > 0
+
+  timer = @entries[0].timer
+  _ = @remove(timer)
+  timer
+}
+
+inline fn DeadlineHeap.replace_at(edit self, at: Size, entry: Entry) {
+  if entry.rank.is_before(@entries[at].rank) { @sift_up(at, entry) } else { @sift_down(at, entry) }
+}
+
+// Both sifts treat `start` as empty. They shift other entries into the gap until `entry` fits it.
+inline fn DeadlineHeap.sift_up(edit self, start: Size, entry: Entry) {
+  var at = start
+  while at > 0 {
+    parent = (at - 1) / 4
+    if not entry.rank.is_before(@entries[parent].rank) { break }
+    @put(at, @entries[parent])
+    at = parent
+  }
+
+  @put(at, entry)
+}
+
+inline fn DeadlineHeap.sift_down(edit self, start: Size, entry: Entry) {
+  var at = start
+  while 4 * at + 1 < @size {
+    child = earliest_child(@entries[..@size], at)
+    if not @entries[child].rank.is_before(entry.rank) { break }
+    @put(at, @entries[child])
+    at = child
+  }
+
+  @put(at, entry)
+}
+
+inline fn DeadlineHeap.put(edit self, at: Size, entry: Entry) {
+  @entries[at] = entry
+  @positions[entry.timer] = u32(at)
+}
+
+inline fn earliest_child(entries: [Entry], parent: Size) -> Size {
+  first = 4 * parent + 1
+  var best = first
+  for child in first + 1..min(first + 4, entries.size) {
+    if entries[child].rank.is_before(entries[best].rank) { best = child }
+  }
+
+  best
+}

@@ -1,0 +1,48 @@
+// Timer i gets deadlines[i], in that order.
+fn heap_of(deadlines: [u32]) -> DeadlineHeap {
+  var heap = DeadlineHeap()
+  for deadline in deadlines { heap.set(heap.add_timer(), deadline) }
+  heap
+}
+
+fn drain(edit heap: DeadlineHeap) -> List<Int> {
+  var timers = List<Int>()
+  while heap.first_deadline() is not none { timers.push(heap.pop()) }
+  timers
+}
+
+test "timers come out as a stable sort by deadline would put them" (delays: List<u8>) {
+  start = each(u32(0), 0xffff_ff80)
+  var heap = heap_of(delays.map(delay => start +% u32(delay)))
+  expect drain(edit heap) == List.filled_by(delays.size, i => i).sorted_by(i => delays[i])
+}
+
+// Each group of four siblings is later than the next group, so the last entry has to move up when
+// it takes the place of one in another group. 23 entries make four levels.
+const lopsided: [u32] = [
+  0, 40, 30, 20, 10, 41, 42, 43, 44, 31, 32, 33, 34, 21, 22, 23, 24, 11, 12, 13, 14, 45, 46,
+]
+
+test "an entry can be removed from any position, at any size" {
+  for size in 1..=lopsided.size {
+    for removed in 0..size {
+      var heap = heap_of(lopsided[..size])
+      expect heap.remove(u32(removed)) and not heap.remove(u32(removed))
+      expect heap.deadline(u32(removed)) is none
+      others = List.filled_by(size, i => i).filter(i => i != removed)
+      expect drain(edit heap) == others.sorted_by(i => lopsided[i])
+    }
+  }
+}
+
+test "an entry can be moved from any position, and goes behind those that it ties with" {
+  deadline = each(u32(0), 10, 25, 43, 99)
+  for moved in 0..lopsided.size {
+    var heap = heap_of(lopsided)
+    heap.set(u32(moved), deadline)
+    expect heap.deadline(u32(moved)) == deadline
+    timers = List.filled_by(lopsided.size, i => i)
+    expect drain(edit heap)
+      == timers.sorted_by(i => if i == moved { (deadline, 1) } else { (lopsided[i], 0) })
+  }
+}
