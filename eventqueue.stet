@@ -35,6 +35,7 @@ pub type EventQueue<Event: Plain> {
   events: List<Event>,
   heap: DeadlineHeap,
 }
+  tested claim @heap.is_valid(@events.size, @now)
 
 pub fn EventQueue.new(start: u32 = 0) -> EventQueue<Event> {
   EventQueue { now: start, events: [], heap: DeadlineHeap() }

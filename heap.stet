@@ -4,7 +4,7 @@
 // The caller has to keep all the deadlines less than half the counter's range apart, since they
 // have no order otherwise.
 
-import ./order { Rank }
+import ./order { Rank, half_range }
 
 type Entry { rank: Rank, timer: u32 }
 
@@ -108,4 +108,22 @@ inline fn earliest_child(entries: [Entry], parent: Size) -> Size {
   }
 
   best
+}
+
+pub spec fn DeadlineHeap.is_valid(self, timer_count: Int, now: u32) -> Bool {
+  @size <= timer_count
+    and @entries.size == timer_count
+    and @positions.size == timer_count
+    and @positions.count(position => position is not none) == @size
+    and every at, entry in @entries[..@size] {
+      // The index knows where it is.
+      entry.timer < timer_count
+        and @positions[entry.timer] is some(found)
+        and found == at
+        // It comes after its parent, and would come before a new entry with the same deadline.
+        and (at == 0 or @entries[(at - 1) / 4].rank.is_before(entry.rank))
+        and entry.rank.ticket() < @next_ticket
+        // The clock hasn't passed it.
+        and entry.rank.deadline() -% now < half_range
+    }
 }

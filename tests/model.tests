@@ -1,0 +1,103 @@
+// Gives the same steps to a queue and to the plain list, and compares all that a caller can see.
+
+import eventqueue { EventQueue, Timer }
+import random
+import ../test/model/plain_list { PlainList }
+
+// Each `pick` chooses among the timers that there are.
+type Step =
+  | add_timer
+  | schedule_in(pick: u8, delay: Int)
+  | schedule_at(pick: u8, ahead: u32)
+  | cancel(pick: u8)
+  | advance(Size)
+
+// A timer's event is its position in `timers`.
+type Pair { queue: EventQueue<Int>, timers: List<Timer>, model: PlainList }
+
+fn Pair.new(start: u32, timer_count: Int) -> Pair {
+  var pair = Pair { queue: EventQueue<Int>.new(start), timers: [], model: PlainList(start) }
+  for _ in 0..timer_count { pair.add_timer() }
+  pair
+}
+
+fn Pair.add_timer(edit self) { @timers.push(@queue.add_timer(@timers.size)) }
+
+fn Pair.apply(edit self, step: Step) {
+  match step {
+    :add_timer => @add_timer()
+    :schedule_in(pick, delay) => {
+      event = Int(pick) % @timers.size
+      accepted = {
+        @queue.schedule_in(@timers[event], delay)
+        true
+      } catch _ {
+        false
+      }
+
+      expect accepted == @model.schedule(event, @model.now + delay)
+    }
+    :schedule_at(pick, ahead) => {
+      event = Int(pick) % @timers.size
+      cycle = @model.now + ahead
+      accepted = {
+        @queue.schedule_at(@timers[event], u32.wrap(cycle))
+        true
+      } catch _ {
+        false
+      }
+
+      expect accepted == @model.schedule(event, cycle)
+    }
+    :cancel(pick) => {
+      event = Int(pick) % @timers.size
+      expect @queue.cancel(@timers[event]) == @model.cancel(event)
+    }
+    :advance(cycles) => {
+      end = @model.now + cycles
+      var left: Int = cycles
+      expect @queue.advance(edit left) == @model.fire_by(end)
+      expect end - left == @model.now
+    }
+  }
+
+  expect @queue.now == u32.wrap(@model.now)
+  expect @queue.pending_count() == @model.pending_count()
+  expect @queue.cycles_until_next() == @model.cycles_until_next()
+}
+
+// Compares every deadline, and then fires all that's left.
+fn Pair.finish(edit self) {
+  for event, timer in @timers {
+    expect @queue.cycles_until(timer) == @model.cycles_until(event)
+  }
+
+  for _ in 0..=@model.pending_count() { @apply(:advance(1 << 32)) }
+}
+
+test "any steps agree with the plain list" (start: u32, steps: List<Step>) {
+  var pair = Pair(start, 3)
+  for step in steps { pair.apply(step) }
+  pair.finish()
+}
+
+// Generated lists are too short to fill the heap, so these runs are long. Their spans fall on a
+// coarse grid, which makes ties common. With the widest grid, the counter wraps every few firings
+// and deadlines land on both sides of the limit.
+test "long runs with many ties and wraps agree with the plain list" (seed: u64) {
+  var rng = random.new(seed)
+  grid = [1, 1000, 1 << 28][rng.below(3)]
+  var pair = Pair(0 -% u32(rng.below(8 * grid)), rng.between(1, 120))
+  for _ in 0..600 {
+    pick = u8.wrap(rng.next())
+    span = max(rng.below(9) * grid - Int(rng.chance(0.2)), 0)
+    pair.apply(match rng.below(10) {
+      0..=3 => :schedule_in(pick, span)
+      4..=5 => :schedule_at(pick, u32(span))
+      6 => :cancel(pick)
+      else => :advance(span)
+    })
+  }
+
+  pair.finish()
+}
