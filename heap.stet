@@ -4,6 +4,8 @@
 // The caller has to keep all the deadlines less than half the counter's range apart, since they
 // have no order otherwise.
 
+import hint
+import sorted
 import ./order { Rank, half_range }
 
 type Entry { rank: Rank, timer: u32 }
@@ -15,6 +17,8 @@ pub type DeadlineHeap {
   pub readonly size: Size = 0,
   // Where each timer is in `entries`, if it has a deadline.
   positions: List<u32?> = [],
+  // Tickets break ties. They can't wrap as deadlines do, since one event may wait while any number
+  // of others are scheduled.
   next_ticket: u32 = 0,
 }
 
@@ -39,6 +43,7 @@ pub fn DeadlineHeap.first_deadline(self) -> u32? {
 // Gives a timer its deadline, in place of any that it had. It goes behind the others that have the
 // same one.
 pub fn DeadlineHeap.set(edit self, timer: u32, deadline: u32) {
+  if @next_ticket == u32.max_value() { @renumber() }
   entry = Entry { rank: Rank(deadline, @next_ticket), timer }
   @next_ticket += 1
   if @positions[timer] is some(at) {
@@ -64,6 +69,20 @@ pub fn DeadlineHeap.pop(edit self) -> u32 {
   timer = @entries[0].timer
   _ = @remove(timer)
   timer
+}
+
+// Gives the entries the lowest tickets, in the same order, which frees all the rest. It runs once
+// in about four billion calls of `set`. A sorted list is also a valid heap.
+fn DeadlineHeap.renumber(edit self) {
+  hint.no_inline()
+
+  sorted.sort_unstable(edit @entries[..@size], (a, b) => a.rank.is_before(b.rank))
+  for at in 0..@size {
+    entry = @entries[at]
+    @put(at, Entry { rank: Rank(entry.rank.deadline(), u32(at)), timer: entry.timer })
+  }
+
+  @next_ticket = u32(@size)
 }
 
 inline fn DeadlineHeap.replace_at(edit self, at: Size, entry: Entry) {

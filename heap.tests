@@ -46,3 +46,26 @@ test "an entry can be moved from any position, and goes behind those that it tie
       == timers.sorted_by(i => if i == moved { (deadline, 1) } else { (lopsided[i], 0) })
   }
 }
+
+// No test could use up the tickets one at a time, so this one skips ahead. test/tickets.stet
+// doesn't.
+test "ties keep their order when the tickets run out" (delays: List<u8>, skip_at: u8) {
+  start: u32 = 0xffff_fffe
+  var heap = DeadlineHeap()
+  for i, delay in delays {
+    invariant heap.is_valid(i, start)
+
+    if i == Int(skip_at) % delays.size { heap.next_ticket = u32.max_value() - u32(delay % 3) }
+    heap.set(heap.add_timer(), start +% u32(delay % 4))
+  }
+
+  expect drain(edit heap) == List.filled_by(delays.size, i => i).sorted_by(i => delays[i] % 4)
+}
+
+test "the tickets can run out as an entry is moved" {
+  var heap = heap_of([9, 9, 9, 9, 9, 9, 5])
+  heap.next_ticket = u32.max_value()
+  heap.set(0, 9)
+  expect heap.next_ticket == 8
+  expect drain(edit heap) == [6, 1, 2, 3, 4, 5, 0]
+}
