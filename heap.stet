@@ -8,15 +8,21 @@ import hint
 import sorted
 import ./order { Rank, half_range }
 
+// The position of a timer that has no deadline. Storing a `u32?` in its place is about 5% slower.
+const idle: u32 = 0xffff_ffff
+
 type Entry { rank: Rank, timer: u32 }
+
+// Carrying a child's rank with its position saves loading it again after each comparison.
+type Child { at: Size, rank: Rank }
 
 pub type DeadlineHeap {
   // There's room for every timer. The first `size` entries are the heap, and the children of the
   // one at i are at 4i + 1 to 4i + 4.
   entries: List<Entry> = [],
   pub readonly size: Size = 0,
-  // Where each timer is in `entries`, if it has a deadline.
-  positions: List<u32?> = [],
+  // Where each timer is in `entries`, or `idle`.
+  positions: List<u32> = [],
   // Tickets break ties. They can't wrap as deadlines do, since one event may wait while any number
   // of others are scheduled.
   next_ticket: u32 = 0,
@@ -26,14 +32,16 @@ pub fn DeadlineHeap.new() -> DeadlineHeap { DeadlineHeap {} }
 
 // Makes room for another timer, and returns its number. Nothing else here allocates.
 pub fn DeadlineHeap.add_timer(edit self) -> u32 {
+  require @positions.size < idle
+
   timer = u32(@positions.size)
-  @positions.push(none)
+  @positions.push(idle)
   @entries.push(Entry { rank: Rank(0, 0), timer })
   timer
 }
 
 pub fn DeadlineHeap.deadline(self, timer: u32) -> u32? {
-  @entries[try @positions[timer]].rank.deadline()
+  @entries[try @position(timer)].rank.deadline()
 }
 
 pub fn DeadlineHeap.first_deadline(self) -> u32? {
@@ -46,7 +54,7 @@ pub fn DeadlineHeap.set(edit self, timer: u32, deadline: u32) {
   if @next_ticket == u32.max_value() { @renumber() }
   entry = Entry { rank: Rank(deadline, @next_ticket), timer }
   @next_ticket += 1
-  if @positions[timer] is some(at) {
+  if @position(timer) is some(at) {
     @replace_at(at, entry)
   } else {
     @size += 1
@@ -56,7 +64,8 @@ pub fn DeadlineHeap.set(edit self, timer: u32, deadline: u32) {
 
 // Returns false if the timer had no deadline.
 pub fn DeadlineHeap.remove(edit self, timer: u32) -> Bool {
-  at = @positions[timer].take() else return false
+  at = @position(timer) else return false
+  @positions[timer] = idle
   @size -= 1
   if at < @size { @replace_at(at, @entries[@size]) }
   true
@@ -85,6 +94,10 @@ fn DeadlineHeap.renumber(edit self) {
   @next_ticket = u32(@size)
 }
 
+inline fn DeadlineHeap.position(self, timer: u32) -> u32? {
+  if @positions[timer] == idle { none } else { @positions[timer] }
+}
+
 inline fn DeadlineHeap.replace_at(edit self, at: Size, entry: Entry) {
   if entry.rank.is_before(@entries[at].rank) { @sift_up(at, entry) } else { @sift_down(at, entry) }
 }
@@ -106,9 +119,9 @@ inline fn DeadlineHeap.sift_down(edit self, start: Size, entry: Entry) {
   var at = start
   while 4 * at + 1 < @size {
     child = earliest_child(@entries[..@size], at)
-    if not @entries[child].rank.is_before(entry.rank) { break }
-    @put(at, @entries[child])
-    at = child
+    if not child.rank.is_before(entry.rank) { break }
+    @put(at, @entries[child.at])
+    at = child.at
   }
 
   @put(at, entry)
@@ -119,26 +132,30 @@ inline fn DeadlineHeap.put(edit self, at: Size, entry: Entry) {
   @positions[entry.timer] = u32(at)
 }
 
-inline fn earliest_child(entries: [Entry], parent: Size) -> Size {
-  first = 4 * parent + 1
-  var best = first
-  for child in first + 1..min(first + 4, entries.size) {
-    if entries[child].rank.is_before(entries[best].rank) { best = child }
-  }
+// Which child comes first is unpredictable, so this plays them off in pairs, without a branch. If
+// there are fewer than four, the last one stands in for those that are missing.
+inline fn earliest_child(entries: [Entry], parent: Size) -> Child {
+  last = entries.size - 1
+  a = 4 * parent + 1
+  (b, c, d) = (min(a + 1, last), min(a + 2, last), min(a + 3, last))
+  left = earlier(Child { at: a, rank: entries[a].rank }, Child { at: b, rank: entries[b].rank })
+  right = earlier(Child { at: c, rank: entries[c].rank }, Child { at: d, rank: entries[d].rank })
+  earlier(left, right)
+}
 
-  best
+inline fn earlier(a: Child, b: Child) -> Child {
+  if b.rank.is_before(a.rank) { b } else { a }
 }
 
 pub spec fn DeadlineHeap.is_valid(self, timer_count: Int, now: u32) -> Bool {
   @size <= timer_count
     and @entries.size == timer_count
     and @positions.size == timer_count
-    and @positions.count(position => position is not none) == @size
+    and @positions.count(position => position != idle) == @size
     and every at, entry in @entries[..@size] {
       // The index knows where it is.
       entry.timer < timer_count
-        and @positions[entry.timer] is some(found)
-        and found == at
+        and @positions[entry.timer] == at
         // It comes after its parent, and would come before a new entry with the same deadline.
         and (at == 0 or @entries[(at - 1) / 4].rank.is_before(entry.rank))
         and entry.rank.ticket() < @next_ticket
