@@ -121,7 +121,7 @@ pub fn EventQueue.cycles_until_next(self) -> Int? {
 pub fn EventQueue.pending_count(self) -> Size {
   claim never allocates
 
-  @heap.size
+  @heap.size()
 }
 
 inline fn EventQueue.cycles_to(self, cycle: u32) -> u32 { cycle -% @now }

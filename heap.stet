@@ -17,10 +17,14 @@ type Entry { rank: Rank, timer: u32 }
 type Child { at: Size, rank: Rank }
 
 pub type DeadlineHeap {
-  // There's room for every timer. The first `size` entries are the heap, and the children of the
+  // There's room for every timer. The first `used` entries are the heap, and the children of the
   // one at i are at 4i + 1 to 4i + 4.
   entries: List<Entry> = [],
-  pub readonly size: Size = 0,
+  used: Size = 0,
+  // `pop` leaves the root vacant, since a device that has fired usually sets its next deadline at
+  // once. That can go in at the root, for one sift in place of two. A vacant root's rank is stale,
+  // so every other edit fills the root first.
+  is_root_vacant: Bool = false,
   // Where each timer is in `entries`, or `idle`.
   positions: List<u32> = [],
   // Tickets break ties. They can't wrap as deadlines do, since one event may wait while any number
@@ -40,12 +44,17 @@ pub fn DeadlineHeap.add_timer(edit self) -> u32 {
   timer
 }
 
+pub fn DeadlineHeap.size(self) -> Size { @used - Int(@is_root_vacant) }
+
 pub fn DeadlineHeap.deadline(self, timer: u32) -> u32? {
-  @entries[try @position(timer)].rank.deadline()
+  at = @positions[timer]
+  if at == idle { none } else { @entries[at].rank.deadline() }
 }
 
 pub fn DeadlineHeap.first_deadline(self) -> u32? {
-  if @size == 0 { none } else { @entries[0].rank.deadline() }
+  if @size() == 0 { return none }
+  rank = if @is_root_vacant { earliest_child(@entries[..@used], 0).rank } else { @entries[0].rank }
+  rank.deadline()
 }
 
 // Gives a timer its deadline, in place of any that it had. It goes behind the others that have the
@@ -54,29 +63,36 @@ pub fn DeadlineHeap.set(edit self, timer: u32, deadline: u32) {
   if @next_ticket == u32.max_value() { @renumber() }
   entry = Entry { rank: Rank(deadline, @next_ticket), timer }
   @next_ticket += 1
-  if @position(timer) is some(at) {
-    @replace_at(at, entry)
+  if @positions[timer] != idle {
+    if @is_root_vacant { @fill_root() }
+    @replace_at(@positions[timer], entry)
+  } else if @is_root_vacant {
+    @is_root_vacant = false
+    @sift_down(0, entry)
   } else {
-    @size += 1
-    @sift_up(@size - 1, entry)
+    @used += 1
+    @sift_up(@used - 1, entry)
   }
 }
 
 // Returns false if the timer had no deadline.
 pub fn DeadlineHeap.remove(edit self, timer: u32) -> Bool {
-  at = @position(timer) else return false
-  @positions[timer] = idle
-  @size -= 1
-  if at < @size { @replace_at(at, @entries[@size]) }
+  if @positions[timer] == idle { return false }
+  if @is_root_vacant { @fill_root() }
+  at = replace(edit @positions[timer], idle)
+  @used -= 1
+  if at < @used { @replace_at(at, @entries[@used]) }
   true
 }
 
 // Removes the timer that comes first, and returns it.
 pub fn DeadlineHeap.pop(edit self) -> u32 {
-  require @size > 0
+  require @size() > 0
 
+  if @is_root_vacant { @fill_root() }
   timer = @entries[0].timer
-  _ = @remove(timer)
+  @positions[timer] = idle
+  @is_root_vacant = true
   timer
 }
 
@@ -85,17 +101,21 @@ pub fn DeadlineHeap.pop(edit self) -> u32 {
 fn DeadlineHeap.renumber(edit self) {
   hint.no_inline()
 
-  sorted.sort_unstable(edit @entries[..@size], (a, b) => a.rank.is_before(b.rank))
-  for at in 0..@size {
+  if @is_root_vacant { @fill_root() }
+  sorted.sort_unstable(edit @entries[..@used], (a, b) => a.rank.is_before(b.rank))
+  for at in 0..@used {
     entry = @entries[at]
     @put(at, Entry { rank: Rank(entry.rank.deadline(), u32(at)), timer: entry.timer })
   }
 
-  @next_ticket = u32(@size)
+  @next_ticket = u32(@used)
 }
 
-inline fn DeadlineHeap.position(self, timer: u32) -> u32? {
-  if @positions[timer] == idle { none } else { @positions[timer] }
+// This moves entries, so read a position after it and not before.
+fn DeadlineHeap.fill_root(edit self) {
+  @is_root_vacant = false
+  @used -= 1
+  if @used > 0 { @sift_down(0, @entries[@used]) }
 }
 
 inline fn DeadlineHeap.replace_at(edit self, at: Size, entry: Entry) {
@@ -117,8 +137,8 @@ inline fn DeadlineHeap.sift_up(edit self, start: Size, entry: Entry) {
 
 inline fn DeadlineHeap.sift_down(edit self, start: Size, entry: Entry) {
   var at = start
-  while 4 * at + 1 < @size {
-    child = earliest_child(@entries[..@size], at)
+  while 4 * at + 1 < @used {
+    child = earliest_child(@entries[..@used], at)
     if not child.rank.is_before(entry.rank) { break }
     @put(at, @entries[child.at])
     at = child.at
@@ -148,16 +168,19 @@ inline fn earlier(a: Child, b: Child) -> Child {
 }
 
 pub spec fn DeadlineHeap.is_valid(self, timer_count: Int, now: u32) -> Bool {
-  @size <= timer_count
+  top = Int(@is_root_vacant)
+  top <= @used <= timer_count
     and @entries.size == timer_count
     and @positions.size == timer_count
-    and @positions.count(position => position != idle) == @size
-    and every at, entry in @entries[..@size] {
+    and @positions.count(position => position != idle) == @used - top
+    and every at in top..@used {
+      entry = @entries[at]
+
       // The index knows where it is.
       entry.timer < timer_count
         and @positions[entry.timer] == at
         // It comes after its parent, and would come before a new entry with the same deadline.
-        and (at == 0 or @entries[(at - 1) / 4].rank.is_before(entry.rank))
+        and (at <= 4 * top or @entries[(at - 1) / 4].rank.is_before(entry.rank))
         and entry.rank.ticket() < @next_ticket
         // The clock hasn't passed it.
         and entry.rank.deadline() -% now < half_range

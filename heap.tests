@@ -69,3 +69,20 @@ test "the tickets can run out as an entry is moved" {
   expect heap.next_ticket == 8
   expect drain(edit heap) == [6, 1, 2, 3, 4, 5, 0]
 }
+
+test "the tickets can run out while the root is vacant" {
+  var heap = heap_of([9, 9, 9, 9, 9, 9, 5])
+  expect heap.pop() == 6
+  heap.next_ticket = u32.max_value()
+  heap.set(6, 9)
+  expect drain(edit heap) == [0, 1, 2, 3, 4, 5, 6]
+}
+
+// The deadline that's left in the vacant root is over half the range behind the new ones.
+test "a vacant root takes no part in the order" {
+  var heap = heap_of([0, 0x7000_0000, 0x7000_0001, 0x7000_0002])
+  expect heap.pop() == 0 and heap.size() == 3 and heap.first_deadline() == 0x7000_0000
+  heap.set(1, 0x9000_0000)
+  heap.set(1, 0x8000_0001)
+  expect drain(edit heap) == [2, 3, 1]
+}
