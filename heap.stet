@@ -4,7 +4,6 @@
 // The caller has to keep all the deadlines less than half the counter's range apart, since they
 // have no order otherwise.
 
-import hint
 import sorted
 import ./order { Rank, half_range }
 
@@ -99,8 +98,6 @@ pub fn DeadlineHeap.pop(edit self) -> u32 {
 // Gives the entries the lowest tickets, in the same order, which frees all the rest. It runs once
 // in about four billion calls of `set`. A sorted list is also a valid heap.
 fn DeadlineHeap.renumber(edit self) {
-  hint.no_inline()
-
   if @is_root_vacant { @fill_root() }
   sorted.sort_unstable(edit @entries[..@used], (a, b) => a.rank.is_before(b.rank))
   for at in 0..@used {
