@@ -21,8 +21,9 @@ pub type DeadlineHeap {
   entries: List<Entry> = [],
   used: Size = 0,
   // `pop` leaves the root vacant, since a device that has fired usually sets its next deadline at
-  // once. That can go in at the root, for one sift in place of two. A vacant root's rank is stale,
-  // so every other edit fills the root first.
+  // once. That can go in at the root, for one sift in place of two. A vacant root keeps its old
+  // rank, which comes before those that are left. A new rank may be too far from it to compare, so
+  // `set` never leaves the root vacant.
   is_root_vacant: Bool = false,
   // Where each timer is in `entries`, or `idle`.
   positions: List<u32> = [],
@@ -76,9 +77,8 @@ pub fn DeadlineHeap.set(edit self, timer: u32, deadline: u32) {
 
 // Returns false if the timer had no deadline.
 pub fn DeadlineHeap.remove(edit self, timer: u32) -> Bool {
-  if @positions[timer] == idle { return false }
-  if @is_root_vacant { @fill_root() }
   at = replace(edit @positions[timer], idle)
+  if at == idle { return false }
   @used -= 1
   if at < @used { @replace_at(at, @entries[@used]) }
   true
@@ -177,7 +177,7 @@ pub spec fn DeadlineHeap.is_valid(self, timer_count: Int, now: u32) -> Bool {
       entry.timer < timer_count
         and @positions[entry.timer] == at
         // It comes after its parent, and would come before a new entry with the same deadline.
-        and (at <= 4 * top or @entries[(at - 1) / 4].rank.is_before(entry.rank))
+        and (at == 0 or @entries[(at - 1) / 4].rank.is_before(entry.rank))
         and entry.rank.ticket() < @next_ticket
         // The clock hasn't passed it.
         and entry.rank.deadline() -% now < half_range

@@ -86,3 +86,13 @@ test "a vacant root takes no part in the order" {
   heap.set(1, 0x8000_0001)
   expect drain(edit heap) == [2, 3, 1]
 }
+
+test "any entry can be removed while the root is vacant" {
+  size = each(2..=lopsided.size)
+  for removed in 1..size {
+    var heap = heap_of(lopsided[..size])
+    expect heap.pop() == 0 and not heap.remove(0) and heap.remove(u32(removed))
+    others = List.filled_by(size, i => i).filter(i => i != 0 and i != removed)
+    expect drain(edit heap) == others.sorted_by(i => lopsided[i])
+  }
+}
