@@ -73,6 +73,8 @@ pub fn EventQueue.schedule_at(edit self, timer: Timer, cycle: u32) fails OutOfRa
 
 // Makes a timer idle, and returns whether it was pending.
 pub fn EventQueue.cancel(edit self, timer: Timer) -> Bool {
+  tested claim result == ((old self).cycles_until(timer) is not none)
+  tested claim @cycles_until(timer) is none
   claim @now == old @now
   claim never allocates
 
@@ -90,7 +92,14 @@ pub fn EventQueue.advance(edit self, edit cycles: Int) -> Event? {
   // The clock moves by exactly the cycles that were spent.
   claim @now == (old @now + (old cycles - cycles)).floor_mod(1 << 32)
   claim 0 <= cycles <= old cycles
-  claim if result is none { cycles == 0 }
+
+  // It stops at the deadline that the heap puts first, if that's in reach.
+  claim if (old self).cycles_until_next() is some(due) and due <= old cycles {
+    result is not none and cycles == old cycles - due
+  } else {
+    result is none and cycles == 0
+  }
+
   claim never allocates
 
   if @cycles_until_next() is some(wait) and wait <= cycles {
