@@ -16,3 +16,11 @@
 5. A deadline that's half the counter's range or more ahead is refused, and the refusal changes
    nothing. Every nearer one is accepted.
 6. Once my queue is set up, it allocates nothing.
+
+## Other rules
+- An event that's due on the last cycle given to `advance` fires in that run, and not in the next.
+- A delay of 0 is allowed. The event fires on the current cycle, behind those already due, so a
+  handler that always sets itself again with no delay keeps the clock from moving.
+- Rescheduling an event for the deadline that it already has still sends it to the back of a tie.
+- One run of `advance` can be longer than the counter's range.
+- A queue holds at most 2^32 - 1 timers, and a timer can't be removed, only left idle.
