@@ -1,5 +1,5 @@
-// An emulator's main loop in two shapes, written as any caller would write it. Each returns a hash
-// of what fired and when.
+// An emulator's main loop in several shapes, written as any caller would write it. Each returns a
+// hash of what fired and when.
 
 import eventqueue { EventQueue }
 import random
@@ -93,6 +93,24 @@ pub fn run_scattered(timer_count: u32, firings: Int) -> Trace {
     round = random_round(edit rng, timer_count)
     queue.schedule_in(timers[event], round.delay)
     queue.schedule_in(timers[round.other], round.other_delay)
+  }
+
+  trace
+}
+
+// No timer sets itself again. Each firing starts the one that has been idle for longest.
+pub fn run_relay(timer_count: Size, pending: Size, max_span: u32, firings: Int) -> Trace {
+  require 0 < pending < timer_count
+
+  var queue = EventQueue<Int>.new(), rng = random.new(1), trace = Trace {}, left = Int.max_value()
+  timers = List.filled_by(timer_count, event => queue.add_timer(event))
+  for timer in timers[..pending] { queue.schedule_in(timer, 0) }
+  var idle = copy timers[pending..], oldest = 0
+  for _ in 0..firings {
+    event = queue.advance(edit left) else panic("some timers are always pending")
+    trace.record(event, queue.now)
+    queue.schedule_in(replace(edit idle[oldest], timers[event]), Int(rng.next().mul_high(max_span)))
+    oldest = if oldest + 1 == idle.size { 0 } else { oldest + 1 }
   }
 
   trace

@@ -1,7 +1,7 @@
 // Times the loads that the package is tuned for, and then some that it isn't. An argument picks the
 // ones whose names start with it.
 
-import ./loads { Trace, run_frames, run_scattered }
+import ./loads { Trace, run_frames, run_relay, run_scattered }
 
 fn time<E>(name: Str, load: fn() -> Trace fails E) {
   if Env.args().first() is some(prefix) and not name.bytes.starts_with(prefix) { return }
@@ -19,4 +19,10 @@ fn main() {
   for timer_count in [1, 3, 12, 24, 80, 200, 5000, 1_000_000] {
     time("other size, {timer_count} timers", () => run_scattered(u32(timer_count), 10_000_000))
   }
+
+  for (timer_count, pending) in [(2, 1), (40, 2), (80, 40), (200, 40)] {
+    time("relay, {pending} of {timer_count}", () => run_relay(timer_count, pending, 99, 10_000_000))
+  }
+
+  time("far relay, 1 of 80", () => run_relay(80, 1, 1 << 31, 10_000_000))
 }
