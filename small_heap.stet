@@ -1,0 +1,350 @@
+// A four-ary heap of deadlines for a few dozen timers, with an index of where each one sits, so
+// that it can be moved or canceled in place.
+//
+// At this size, most of an ordinary heap's time goes on branches that can't be predicted. So this
+// one has a fixed shape, and every timer is always in it, with the idle ones last. A change
+// replaces one key, and puts one path from the root to a leaf back in order with few branches.
+//
+// The earliest keys wait in a sorted line above the root, called the front. A busy device sets
+// itself again so soon that it stays there, and the tree isn't touched.
+//
+//   0 to 5    the front, which ends with the root
+//   6 to 9    the upper level, which is the root's children
+//   10 to 25  the middle level. The children of an upper key at i are at i + 4, 8, 12 and 16
+//   26 to 89  the leaves. The children of a middle key at i are at i + 16, 32, 48 and 64
+//
+// Siblings are spread out like that so that the leaves fill evenly.
+
+import sorted
+import ./key { Key, TimerNumber, ticket_limit, timer_limit }
+import ./order { half_range }
+
+// A longer front suits busy devices, and a shorter one suits scattered deadlines.
+const front_size = 6
+const root = front_size - 1
+const upper = front_size
+const middle = upper + 4
+const leaves = middle + 16
+pub const capacity = leaves + 64
+
+// Until there are more timers than this, only the first two leaves of each middle key are used.
+const half_full = leaves + 32
+
+type Position = Int where 0 <= it < capacity
+type StoredPosition = u8 where it < capacity
+
+// Carrying a child's key with its position saves loading it again after each comparison.
+type Child { at: Position, key: Key }
+
+pub type SmallHeap {
+  // Idle keys come after the pending ones, but in no order among themselves. The timers that
+  // haven't been added yet are here too, as idle ones.
+  //
+  // The first key is the exception, and may be idle when others aren't. `pop` leaves it so, since a
+  // device that has fired usually sets its next deadline at once, for one change in place of two.
+  keys: [Key; capacity],
+  // Where each timer is in `keys`. Any position in the front only means that it's somewhere there,
+  // so that the front can shift without updating this. It has room for any number that fits in a
+  // key, which saves a guard on each store.
+  positions: [StoredPosition; timer_limit],
+  pub readonly timer_count: Int where 0 <= it <= capacity = 0,
+  // How many keys are pending, apart from the first. So firing a timer and setting it again doesn't
+  // change this.
+  pending_behind: Size = 0,
+  // Keys hold each deadline as its difference from this reading of the counter.
+  horizon: u32 = 0,
+  next_ticket: Int where 0 <= it <= ticket_limit = 0,
+}
+
+pub fn SmallHeap.new() -> SmallHeap {
+  var heap = SmallHeap { keys: [Key.idle(0); capacity], positions: [0; timer_limit] }
+  for timer in 0..capacity { heap.put(timer, Key.idle(timer)) }
+  heap
+}
+
+// Returns the new timer's number.
+pub fn SmallHeap.add_timer(edit self) -> u32 {
+  require @timer_count < capacity
+
+  @timer_count += 1
+  u32(@timer_count - 1)
+}
+
+pub fn SmallHeap.size(self) -> Size { @pending_behind + Int(@keys[0].is_pending()) }
+
+pub fn SmallHeap.deadline(self, timer: u32) -> u32? {
+  require timer < @timer_count
+
+  @deadline_of(@keys[@find(timer)])
+}
+
+pub inline fn SmallHeap.first_deadline(self) -> u32? {
+  @deadline_of(@keys[0]) else @deadline_of(@keys[1])
+}
+
+// Gives a timer its deadline, in place of any that it had. It goes behind the others that have the
+// same one. `now` mustn't have passed a pending deadline.
+pub inline fn SmallHeap.set(edit self, timer: u32, now: u32, delay: u32) {
+  require timer < @timer_count
+
+  offset = @offset_of(now, delay)
+  if offset >= 0 or @next_ticket == ticket_limit { return @make_room_and_set(timer, now, delay) }
+  key = Key(offset, @next_ticket, timer)
+  @next_ticket += 1
+  @replace(key)
+}
+
+// Returns false if the timer had no deadline.
+pub fn SmallHeap.remove(edit self, timer: u32) -> Bool {
+  require timer < @timer_count
+
+  at = @find(timer)
+  if not @keys[at].is_pending() { return false }
+  if at == 0 {
+    @keys[0] = Key.idle(timer)
+  } else {
+    @replace_behind(Key.idle(timer))
+    @pending_behind -= 1
+  }
+
+  true
+}
+
+// Removes the timer that comes first, and returns it. One has to be pending.
+pub inline fn SmallHeap.pop(edit self) -> u32 {
+  if not @keys[0].is_pending() { @retire_first() }
+  timer = @keys[0].timer()
+  @keys[0] = Key.idle(timer)
+  u32(timer)
+}
+
+inline fn SmallHeap.deadline_of(self, key: Key) -> u32? {
+  if key.is_pending() { @horizon +% u32.wrap(key.offset()) } else { none }
+}
+
+inline fn SmallHeap.offset_of(self, now: u32, delay: u32) -> Int {
+  Int(delay) - Int(@horizon -% now)
+}
+
+inline fn SmallHeap.find(self, timer: TimerNumber) -> Position {
+  if @positions[timer] >= front_size { return @positions[timer] }
+  var found: Position = 0
+  for at in 1..front_size {
+    found = if @keys[at].timer() == timer { at } else { found }
+  }
+
+  found
+}
+
+// This is rare. The horizon lasts for 2^31 cycles or more, and the tickets for about 2^24 calls.
+fn SmallHeap.make_room_and_set(edit self, timer: TimerNumber, now: u32, delay: u32) {
+  if @next_ticket == ticket_limit { @renumber() }
+  @move_horizon(now)
+  @replace(Key(@offset_of(now, delay), @next_ticket, timer))
+  @next_ticket += 1
+}
+
+// Gives the keys the lowest tickets, in the same order, which frees all the rest. A sorted list is
+// also a valid heap.
+fn SmallHeap.renumber(edit self) {
+  @pending_behind = max(@size() - 1, 0)
+  sorted.sort_unstable(edit @keys, (a, b) => a.is_before(b))
+  for at in 0..capacity {
+    key = @keys[at]
+    @put(at, if key.is_pending() { Key(key.offset(), at, key.timer()) } else { key })
+  }
+
+  @next_ticket = capacity
+}
+
+// Puts the horizon as far ahead as it can be, which leaves room for any delay.
+fn SmallHeap.move_horizon(edit self, now: u32) {
+  horizon = now +% u32.max_value()
+  distance = horizon -% @horizon
+  @horizon = horizon
+  if @size() == 0 { return }
+  for edit key in @keys {
+    if key.is_pending() {
+      key = Key(key.offset() - distance, key.ticket(), key.timer())
+    }
+  }
+}
+
+// Moves an idle first key behind the pending ones.
+fn SmallHeap.retire_first(edit self) {
+  @pending_behind -= 1
+  @replace_first(@keys[0])
+}
+
+// Puts a pending key in place of the one that its timer has.
+inline fn SmallHeap.replace(edit self, key: Key) {
+  if @keys[0].timer() == key.timer() { @replace_first(key) } else { @replace_behind(key) }
+}
+
+// The index has to say that the key's timer is in the front.
+inline fn SmallHeap.replace_first(edit self, key: Key) {
+  // With this as a branch, the processor can start on the next event before it has the new key.
+  if key.is_before(@keys[1]) {
+    @keys[0] = key
+  } else if @belongs_in_front(key) {
+    @keys[0] = @keys[1]
+    var carried = key
+    for at in 1..root - 1 { (@keys[at], carried) = in_order(carried, @keys[at + 1]) }
+    @keys[root - 1] = carried
+  } else {
+    for at in 0..root { @keys[at] = @keys[at + 1] }
+    @keys[root] = @sink(key)
+  }
+}
+
+// Replaces a key that isn't the first. If the new one is idle, the old one has to be pending.
+fn SmallHeap.replace_behind(edit self, key: Key) {
+  at = @find(key.timer())
+  if not @keys[at].is_pending() {
+    if not @keys[0].is_pending() {
+      // The two timers trade places, since one idle key is as good as another.
+      @put(at, @keys[0])
+      @positions[key.timer()] = root
+      return @replace_first(key)
+    }
+
+    @pending_behind += 1
+  }
+
+  if at < front_size { @replace_in_front(at, key) } else { @replace_in_tree(at, key) }
+}
+
+inline fn SmallHeap.replace_in_front(edit self, gap: Position, key: Key) {
+  joining = if @belongs_in_front(key) { key } else { @sink(key) }
+  for at in 1..root { @keys[at] = @keys[at + Int(at >= gap)] }
+  @join_front(joining)
+}
+
+// Take the path that goes down to the gap, and on through the earliest child at each level. Its
+// other two keys are in order, and sorting the new one in among them keeps the heap valid, whether
+// that has to rise or sink.
+inline fn SmallHeap.replace_in_tree(edit self, gap: Position, key: Key) {
+  require gap >= upper
+
+  upper_at = upper + ((gap - upper) & 3)
+  (middle_at, leaf_at, first, second) = if gap < middle {
+    child = @earliest_of_four(gap + 4, 4)
+    leaf = @earliest_leaf(child.at)
+    (child.at, leaf.at, child.key, leaf.key)
+  } else {
+    // The gap is as likely to be a leaf as not, so this works out both answers and picks one.
+    at = middle + ((gap - middle) & 15)
+    if_middle = @earliest_leaf(at)
+    if_leaf = Child { at: gap, key: @keys[at] }
+    picked = if gap < leaves { if_middle } else { if_leaf }
+    (at, picked.at, @keys[upper_at], picked.key)
+  }
+
+  if key.is_before(@keys[root]) {
+    @put(leaf_at, second)
+    @put(middle_at, first)
+    @put(upper_at, @keys[root])
+    @positions[key.timer()] = root
+    @join_front(key)
+  } else {
+    (rising, leaf_key) = in_order(key, second)
+    @put(leaf_at, leaf_key)
+    (upper_key, middle_key) = in_order(rising, first)
+    @put(middle_at, middle_key)
+    @put(upper_at, upper_key)
+  }
+}
+
+inline fn SmallHeap.belongs_in_front(self, key: Key) -> Bool {
+  key.is_before(@keys[root]) or not @keys[root].is_pending()
+}
+
+// Treats the root as empty, and sorts `key` into the front. An idle first key stays where it is.
+inline fn SmallHeap.join_front(edit self, key: Key) {
+  var carried = key
+  for at in reverse 1..root { (carried, @keys[at + 1]) = in_order(carried, @keys[at]) }
+  if @keys[0].is_pending() {
+    (@keys[0], @keys[1]) = in_order(carried, @keys[0])
+  } else {
+    @keys[1] = carried
+  }
+}
+
+// Adds `key` to the tree below the root, and takes out the earliest one there, for the front.
+inline fn SmallHeap.sink(edit self, key: Key) -> Key {
+  child = @earliest_of_four(upper, 1)
+  (earliest, past_root) = in_order(key, child.key)
+  @positions[earliest.timer()] = root
+  grandchild = @earliest_of_four(child.at + 4, 4)
+  (upper_key, past_upper) = in_order(past_root, grandchild.key)
+  leaf = @earliest_leaf(grandchild.at)
+  @put(child.at, upper_key)
+  (middle_key, leaf_key) = in_order(past_upper, leaf.key)
+  @put(grandchild.at, middle_key)
+  @put(leaf.at, leaf_key)
+  earliest
+}
+
+inline fn SmallHeap.put(edit self, at: Position, key: Key) {
+  @keys[at] = key
+  @positions[key.timer()] = u8(at)
+}
+
+inline fn SmallHeap.earliest_leaf(self, parent: Position) -> Child {
+  pair = @earliest_of_two(parent + 16, 16)
+  if @timer_count <= half_full { return pair }
+  earlier(pair, @earliest_of_two(parent + 48, 16))
+}
+
+inline fn SmallHeap.earliest_of_four(self, first: Position, stride: Int) -> Child {
+  earlier(@earliest_of_two(first, stride), @earliest_of_two(first + 2 * stride, stride))
+}
+
+inline fn SmallHeap.earliest_of_two(self, first: Position, stride: Int) -> Child {
+  second = first + stride
+  earlier(Child { at: first, key: @keys[first] }, Child { at: second, key: @keys[second] })
+}
+
+inline fn earlier(a: Child, b: Child) -> Child {
+  if b.key.is_before(a.key) { b } else { a }
+}
+
+inline fn in_order(a: Key, b: Key) -> (Key, Key) {
+  if b.is_before(a) { (b, a) } else { (a, b) }
+}
+
+spec fn parent_of(at: Position) -> Int {
+  if at < upper {
+    at - 1
+  } else if at < middle {
+    root
+  } else if at < leaves {
+    upper + (at - middle) % 4
+  } else {
+    middle + (at - leaves) % 16
+  }
+}
+
+pub spec fn SmallHeap.is_valid(self, now: u32) -> Bool {
+  @pending_behind == @keys[1..].count(key => key.is_pending()) and every at in 0..capacity {
+    key = @keys[at]
+
+    // The index knows where it is, and no timer is here twice.
+    key.timer() < capacity
+      and @find(key.timer()) == at
+      // The leaves that aren't looked at hold no timer that has been added.
+      and (at < half_full or @timer_count > half_full or key.timer() >= half_full)
+      and (not key.is_pending() or @is_valid_pending(at, now))
+  }
+}
+
+spec fn SmallHeap.is_valid_pending(self, at: Position, now: u32) -> Bool {
+  key = @keys[at]
+  key.is_pending()
+    and key.timer() < @timer_count
+    // It comes after its parent, and would come before a new key with the same deadline.
+    and (at == 0 or (at == 1 and not @keys[0].is_pending()) or @keys[parent_of(at)].is_before(key))
+    and key.ticket() < @next_ticket
+    // The clock hasn't passed it.
+    and 0 <= key.offset() + Int(@horizon -% now) < half_range
+}
