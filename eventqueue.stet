@@ -5,7 +5,7 @@
 
 pub module
 
-import ./heap { DeadlineHeap }
+import ./deadlines { Deadlines }
 import ./order { half_range }
 
 // The furthest ahead that a deadline can be, which is just under half the counter's range.
@@ -30,42 +30,42 @@ OutOfRange is Shown {
 // can't allocate.
 pub type EventQueue<Event: Plain> {
   // The cycle counter. It never passes a pending deadline, so they all stay within max_delay of it
-  // and of each other, as the heap needs.
+  // and of each other, as the heaps need.
   pub readonly now: u32,
   events: List<Event>,
-  heap: DeadlineHeap,
+  deadlines: Deadlines,
 }
-  tested claim @heap.is_valid(@events.size, @now)
+  tested claim @deadlines.is_valid(@events.size, @now)
 
 pub fn EventQueue.new(start: u32 = 0) -> EventQueue<Event> {
-  EventQueue { now: start, events: [], heap: DeadlineHeap() }
+  EventQueue { now: start, events: [], deadlines: Deadlines() }
 }
 
 // Adds an idle timer, which gives `event` each time that it fires. This is the only call that
 // allocates.
 pub fn EventQueue.add_timer(edit self, event: Event) -> Timer {
   @events.push(event)
-  Timer { index: @heap.add_timer() }
+  Timer { index: @deadlines.add_timer() }
 }
 
 // Sets a timer to fire `delay` cycles from now, after any that are already due on that cycle. If it
 // was pending, its old deadline is forgotten.
-pub fn EventQueue.schedule_in(edit self, timer: Timer, delay: Int) fails OutOfRange {
-  claim fails == (delay < 0 or delay >= 1 << 31)
-  claim if fails { identical(self, old self) }
-  claim @now == old @now
+pub inline fn EventQueue.schedule_in(edit self, timer: Timer, delay: Int) fails OutOfRange {
+  tested claim fails == (delay < 0 or delay >= 1 << 31)
+  tested claim if fails { identical(self, old self) }
+  tested claim @now == old @now
   claim never allocates
 
   if not 0 <= delay <= max_delay { fail OutOfRange { delay } }
-  @heap.set(timer.index, @now +% u32(delay))
+  @deadlines.set(timer.index, @now, u32(delay))
 }
 
 // The same, for when the counter next reads `cycle`. A cycle that has just passed is almost the
 // counter's whole range ahead, so it's refused.
-pub fn EventQueue.schedule_at(edit self, timer: Timer, cycle: u32) fails OutOfRange {
-  claim fails == ((Int(cycle) - old @now).floor_mod(1 << 32) >= 1 << 31)
-  claim if fails { identical(self, old self) }
-  claim @now == old @now
+pub inline fn EventQueue.schedule_at(edit self, timer: Timer, cycle: u32) fails OutOfRange {
+  tested claim fails == ((Int(cycle) - old @now).floor_mod(1 << 32) >= 1 << 31)
+  tested claim if fails { identical(self, old self) }
+  tested claim @now == old @now
   claim never allocates
 
   @schedule_in(timer, @cycles_to(cycle))
@@ -75,10 +75,10 @@ pub fn EventQueue.schedule_at(edit self, timer: Timer, cycle: u32) fails OutOfRa
 pub fn EventQueue.cancel(edit self, timer: Timer) -> Bool {
   tested claim result == ((old self).cycles_until(timer) is not none)
   tested claim @cycles_until(timer) is none
-  claim @now == old @now
+  tested claim @now == old @now
   claim never allocates
 
-  @heap.remove(timer.index)
+  @deadlines.remove(timer.index)
 }
 
 // Runs the clock for up to `cycles`, and takes the cycles that it ran off that number.
@@ -86,15 +86,15 @@ pub fn EventQueue.cancel(edit self, timer: Timer) -> Bool {
 // If a timer is due in that time, even on the last cycle, the clock stops at its deadline, the
 // timer becomes idle and its event is returned. So call this until it returns none, and handle each
 // event in between. Whatever a handler schedules or cancels counts at once.
-pub fn EventQueue.advance(edit self, edit cycles: Int) -> Event? {
+pub inline fn EventQueue.advance(edit self, edit cycles: Int) -> Event? {
   require cycles >= 0
 
   // The clock moves by exactly the cycles that were spent.
-  claim @now == (old @now + (old cycles - cycles)).floor_mod(1 << 32)
-  claim 0 <= cycles <= old cycles
+  tested claim @now == (old @now + (old cycles - cycles)).floor_mod(1 << 32)
+  tested claim 0 <= cycles <= old cycles
 
   // It stops at the deadline that the heap puts first, if that's in reach.
-  claim if (old self).cycles_until_next() is some(due) and due <= old cycles {
+  tested claim if (old self).cycles_until_next() is some(due) and due <= old cycles {
     result is not none and cycles == old cycles - due
   } else {
     result is none and cycles == 0
@@ -105,7 +105,7 @@ pub fn EventQueue.advance(edit self, edit cycles: Int) -> Event? {
   if @cycles_until_next() is some(wait) and wait <= cycles {
     cycles -= wait
     @now +%= u32(wait)
-    return @events[@heap.pop()]
+    return @events[@deadlines.pop()]
   }
 
   @now +%= u32.wrap(cycles)
@@ -117,20 +117,20 @@ pub fn EventQueue.advance(edit self, edit cycles: Int) -> Event? {
 pub fn EventQueue.cycles_until(self, timer: Timer) -> Int? {
   claim never allocates
 
-  @cycles_to(try @heap.deadline(timer.index))
+  @cycles_to(try @deadlines.deadline(timer.index))
 }
 
 // How long a processor can run before anything is due. Returns none if every timer is idle.
-pub fn EventQueue.cycles_until_next(self) -> Int? {
+pub inline fn EventQueue.cycles_until_next(self) -> Int? {
   claim never allocates
 
-  @cycles_to(try @heap.first_deadline())
+  @cycles_to(try @deadlines.first_deadline())
 }
 
 pub fn EventQueue.pending_count(self) -> Size {
   claim never allocates
 
-  @heap.size()
+  @deadlines.size()
 }
 
 inline fn EventQueue.cycles_to(self, cycle: u32) -> u32 { cycle -% @now }

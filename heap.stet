@@ -1,5 +1,5 @@
 // A four-ary heap of deadlines, with an index of where each timer sits in it, so that one can be
-// moved or removed in place.
+// moved or removed in place. It holds any number of timers, and is used when SmallHeap can't.
 //
 // The caller has to keep all the deadlines less than half the counter's range apart, since they
 // have no order otherwise.

@@ -101,3 +101,20 @@ test "long runs with many ties and wraps agree with the plain list" (seed: u64) 
 
   pair.finish()
 }
+
+// The queue changes to another heap at its 91st timer, and starts on more leaves at its 59th.
+test "timers can be added while others are pending, tied or have just fired" (seed: u64) {
+  var rng = random.new(seed)
+  grid = [1, 1 << 28][rng.below(2)]
+  var pair = Pair(0 -% u32(rng.below(8 * grid)), 1)
+  for _ in 0..100 {
+    for _ in 0..rng.below(6) {
+      pair.apply(:schedule_in(u8.wrap(rng.next()), rng.below(8) * grid))
+    }
+
+    if rng.chance(0.5) { pair.apply(:advance(grid)) }
+    pair.apply(:add_timer)
+  }
+
+  pair.finish()
+}
