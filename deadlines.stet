@@ -35,6 +35,11 @@ pub inline fn Deadlines.first_deadline(self) -> u32? {
   @small.first_deadline() else (try @large).first_deadline()
 }
 
+// The first deadline, if it's at hand. When this returns one, `pop_ready` can stand in for `pop`.
+pub inline fn Deadlines.ready_deadline(self) -> u32? { @small.ready_deadline() }
+
+pub inline fn Deadlines.pop_ready(edit self) -> u32 { @small.pop() }
+
 // Gives a timer its deadline, in place of any that it had. It goes behind the others that have the
 // same one.
 pub inline fn Deadlines.set(edit self, timer: u32, now: u32, delay: u32) {

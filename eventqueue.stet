@@ -102,6 +102,13 @@ pub inline fn EventQueue.advance(edit self, edit cycles: Int) -> Event? {
 
   claim never allocates
 
+  // This only does what the next case would, but it's the usual one and takes fewer jumps.
+  if @deadlines.ready_deadline() is some(deadline) and @cycles_to(deadline) <= cycles {
+    cycles -= @cycles_to(deadline)
+    @now = deadline
+    return @events[@deadlines.pop_ready()]
+  }
+
   if @cycles_until_next() is some(wait) and wait <= cycles {
     cycles -= wait
     @now +%= u32(wait)

@@ -79,8 +79,11 @@ pub fn SmallHeap.deadline(self, timer: u32) -> u32? {
 }
 
 pub inline fn SmallHeap.first_deadline(self) -> u32? {
-  @deadline_of(@keys[0]) else @deadline_of(@keys[1])
+  @ready_deadline() else @deadline_of(@keys[1])
 }
+
+// The first deadline, unless there's an idle key ahead of it.
+pub inline fn SmallHeap.ready_deadline(self) -> u32? { @deadline_of(@keys[0]) }
 
 // Gives a timer its deadline, in place of any that it had. It goes behind the others that have the
 // same one. `now` mustn't have passed a pending deadline.
