@@ -149,12 +149,16 @@ inline fn DeadlineHeap.put(edit self, at: Size, entry: Entry) {
   @positions[entry.timer] = u32(at)
 }
 
-// Which child comes first is unpredictable, so this plays them off in pairs, without a branch. If
-// there are fewer than four, the last one stands in for those that are missing.
+// If there are fewer than four children, the last one stands in for those that are missing.
 inline fn earliest_child(entries: [Entry], parent: Size) -> Child {
   last = entries.size - 1
   a = 4 * parent + 1
-  (b, c, d) = (min(a + 1, last), min(a + 2, last), min(a + 3, last))
+  if a + 3 <= last { return earliest_of(entries, a, a + 1, a + 2, a + 3) }
+  earliest_of(entries, a, min(a + 1, last), last, last)
+}
+
+// Which one comes first is unpredictable, so this plays them off in pairs, without a branch.
+inline fn earliest_of(entries: [Entry], a: Size, b: Size, c: Size, d: Size) -> Child {
   left = earlier(Child { at: a, rank: entries[a].rank }, Child { at: b, rank: entries[b].rank })
   right = earlier(Child { at: c, rank: entries[c].rank }, Child { at: d, rank: entries[d].rank })
   earlier(left, right)
