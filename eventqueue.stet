@@ -51,9 +51,9 @@ pub fn EventQueue.add_timer(edit self, event: Event) -> Timer {
 // Sets a timer to fire `delay` cycles from now, after any that are already due on that cycle. If it
 // was pending, its old deadline is forgotten.
 pub inline fn EventQueue.schedule_in(edit self, timer: Timer, delay: Int) fails OutOfRange {
-  tested claim fails == (delay < 0 or delay >= 1 << 31)
-  tested claim if fails { identical(self, old self) }
-  tested claim @now == old @now
+  claim fails == (delay < 0 or delay >= 1 << 31)
+  claim if fails { identical(self, old self) }
+  claim @now == old @now
   claim never allocates
 
   if not 0 <= delay <= max_delay { fail OutOfRange { delay } }
@@ -63,9 +63,9 @@ pub inline fn EventQueue.schedule_in(edit self, timer: Timer, delay: Int) fails 
 // The same, for when the counter next reads `cycle`. A cycle that has just passed is almost the
 // counter's whole range ahead, so it's refused.
 pub inline fn EventQueue.schedule_at(edit self, timer: Timer, cycle: u32) fails OutOfRange {
-  tested claim fails == ((Int(cycle) - old @now).floor_mod(1 << 32) >= 1 << 31)
-  tested claim if fails { identical(self, old self) }
-  tested claim @now == old @now
+  claim fails == ((Int(cycle) - old @now).floor_mod(1 << 32) >= 1 << 31)
+  claim if fails { identical(self, old self) }
+  claim @now == old @now
   claim never allocates
 
   @schedule_in(timer, @cycles_to(cycle))
@@ -75,7 +75,7 @@ pub inline fn EventQueue.schedule_at(edit self, timer: Timer, cycle: u32) fails 
 pub fn EventQueue.cancel(edit self, timer: Timer) -> Bool {
   tested claim result == ((old self).cycles_until(timer) is not none)
   tested claim @cycles_until(timer) is none
-  tested claim @now == old @now
+  claim @now == old @now
   claim never allocates
 
   @deadlines.remove(timer.index)
@@ -90,11 +90,11 @@ pub inline fn EventQueue.advance(edit self, edit cycles: Int) -> Event? {
   require cycles >= 0
 
   // The clock moves by exactly the cycles that were spent.
-  tested claim @now == (old @now + (old cycles - cycles)).floor_mod(1 << 32)
-  tested claim 0 <= cycles <= old cycles
+  claim @now == (old @now + (old cycles - cycles)).floor_mod(1 << 32)
+  claim 0 <= cycles <= old cycles
 
   // It stops at the deadline that the heap puts first, if that's in reach.
-  tested claim if (old self).cycles_until_next() is some(due) and due <= old cycles {
+  claim if (old self).cycles_until_next() is some(due) and due <= old cycles {
     result is not none and cycles == old cycles - due
   } else {
     result is none and cycles == 0
