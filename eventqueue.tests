@@ -85,8 +85,9 @@ test "a queue with no timers still keeps time" {
   expect left == 0 and queue.now == 7
 }
 
-test "a copy of a queue is a save state" {
+test "a copy of a queue is a save state, with few timers or many" {
   var rig = new_rig()
+  for _ in 0..each(0, 100) { _ = rig.queue.add_timer(:blitter) }
   for timer in [rig.sound, rig.cpu] { rig.queue.schedule_in(timer, 20) }
   saved = rig.queue
   expect rig.run(50) == "sound@20 cpu@20"
