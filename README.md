@@ -55,14 +55,34 @@ demo/ has a processor, a sound chip and a blitter that share a queue across a wr
 `stet build demo/main.stet -o tmp/demo`, and run `tmp/demo` to see each event and the final screen.
 
 ## Speed
-Scheduling, canceling and firing take O(log n) time. With 48 events pending at random deadlines,
-test/load.stet does 20 million firings and 40 million schedulings in about 0.7 s on one core of an
-AMD EPYC, where a plain list takes 1.9 s. Build it with `stet build test/load.stet -o tmp/load`.
-About once in four billion schedulings, a call also sorts the pending events in place.
+Scheduling, canceling and firing take O(log n) time. A queue is fastest with up to 90 timers,
+pending or not. Its heap then has a fixed shape, which is put in order with few branches, and the
+six earliest events wait in a line above the root (small_heap.stet). The 91st timer moves them all
+to a heap that grows (heap.stet), where a firing takes about twice as long. The answers are the
+same.
+
+| Load, on one core of a 2.4 GHz Xeon | Firings | Time |
+|-|-|-|
+| 1,200 frames of a processor and 39 periodic devices, with 12 million moves and cancellations | 131 million | 1.7 s |
+| 48 timers at random deadlines, where each firing sets two | 60 million | 1.5 s |
+
+To time those and some other loads, run `stet build bench/main.stet -o tmp/bench && tmp/bench`.
+
+- A queue takes about 900 bytes, and a list of its events. Past 90 timers, it also takes 16 bytes
+  for each timer, in lists that grow by doubling.
+- For speed, each call of `schedule_in`, `schedule_at` and `advance` is inlined. If you have a great
+  many that seldom run, put them behind one function of your own, to keep your program small.
+- Now and then, a scheduling also passes over the whole heap. A small queue does that about once in
+  16 million schedulings, and also once in every 2^31 cycles or more. A large one sorts its pending
+  events about once in four billion schedulings.
 
 ## What's proved
-- Comparing two events gives the same answer as a clock that never wraps, with a tie going to the
-  lower scheduling number, whenever their deadlines are less than half the range apart.
+- In the large heap, comparing two events gives the same answer as a clock that never wraps, with a
+  tie going to the lower scheduling number, whenever their deadlines are less than half the range
+  apart.
+- The small heap holds each deadline as its difference from a later cycle. If two differences are
+  right, comparing them gives that same answer, and an idle timer comes after both. That they're
+  kept right as the counter wraps is only tested.
 - A deadline is refused exactly when it's in the past or at least half the range ahead, and a
   refusal changes nothing.
 - Scheduling and canceling don't move the clock. `advance` moves it by exactly the cycles that it
@@ -73,13 +93,18 @@ About once in four billion schedulings, a call also sorts the pending events in 
 The queue is generic, and these proofs are checked with Int as its type of event.
 
 ## What's only tested
-The heap itself isn't proved. So it's tests that show that events fire on their exact cycle and in
-the right order, that none is lost or fired twice, and that a canceled one never fires.
+Neither heap is proved, and nor is the move from one to the other. So it's tests that show that
+events fire on their exact cycle and in the right order, that none is lost or fired twice, and that
+a canceled one never fires.
 - tests/model.tests compares each answer with a plain list that has an unbounded clock, over
-  generated steps with many ties and wraps. test/load.stet compares 20 million firings.
-- The heap's shape, its index, and that the clock hasn't passed a deadline are checked after a
+  generated steps with many ties and wraps, and as a queue grows past 90 timers.
+  test/bench_loads.stet compares both of the loads above in full, and test/load.stet another 20
+  million firings.
+- small_heap.tests compares the two heaps with each other.
+- Each heap's shape, its index, and that the clock hasn't passed a deadline are checked after a
   sample of the tests' calls.
-- test/tickets.stet has a tie keep its order through more than 2^32 reschedulings.
+- test/tickets.stet has a tie keep its order through more than 2^32 reschedulings in a large queue,
+  and 2^28 in a small one.
 
-Indexes and sums inside the heap are checked at run time. So is that `advance` isn't given a
-negative number of cycles, which panics.
+Indexes and sums inside the heaps are checked at run time, unless the compiler proves them safe. So
+is that `advance` isn't given a negative number of cycles, which panics.
