@@ -12,16 +12,16 @@ pub type Deadlines { small: SmallHeap, large: Box<DeadlineHeap>? }
 pub fn Deadlines.new() -> Deadlines { Deadlines { small: SmallHeap(), large: none } }
 
 // Makes room for another timer, and returns its number. Nothing else here allocates.
-pub fn Deadlines.add_timer(edit self) -> u32 {
-  if @small.timer_count == small_heap.capacity { @outgrow() }
+pub fn Deadlines.add_timer(edit self, now: u32) -> u32 {
+  if @small.timer_count == small_heap.capacity { @outgrow(now) }
   if edit @large is some(large) { large.add_timer() } else { @small.add_timer() }
 }
 
 // Moving the deadlines in firing order keeps each tie as it was.
-fn Deadlines.outgrow(edit self) {
+fn Deadlines.outgrow(edit self, now: u32) {
   var large = DeadlineHeap()
   for _ in 0..@small.timer_count { _ = large.add_timer() }
-  while @small.first_deadline() is some(deadline) { large.set(@small.pop(), deadline) }
+  while @small.first_deadline() is some(deadline) { large.set(@small.pop(), now, deadline -% now) }
   self = Deadlines { small: SmallHeap(), large: Box.of(large) }
 }
 
@@ -45,7 +45,7 @@ pub inline fn Deadlines.pop_ready(edit self) -> u32 { @small.pop() }
 pub inline fn Deadlines.set(edit self, timer: u32, now: u32, delay: u32) {
   if timer < @small.timer_count { return @small.set(timer, now, delay) }
   edit large = @large else panic("the timer is from another queue")
-  large.set(timer, now +% delay)
+  large.set(timer, now, delay)
 }
 
 // Returns false if the timer had no deadline.
@@ -61,7 +61,7 @@ pub inline fn Deadlines.pop(edit self) -> u32 {
 pub spec fn Deadlines.is_valid(self, timer_count: Int, now: u32) -> Bool {
   @small.is_valid(now)
     and if @large is some(large) {
-      @small.timer_count == 0 and large.is_valid(timer_count, now)
+      @small.timer_count == 0 and large.turns().size == timer_count and large.is_valid(now)
     } else {
       @small.timer_count == timer_count
     }

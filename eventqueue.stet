@@ -45,7 +45,7 @@ pub fn EventQueue.new(start: u32 = 0) -> EventQueue<Event> {
 // allocates.
 pub fn EventQueue.add_timer(edit self, event: Event) -> Timer {
   @events.push(event)
-  Timer { index: @deadlines.add_timer() }
+  Timer { index: @deadlines.add_timer(@now) }
 }
 
 // Sets a timer to fire `delay` cycles from now, after any that are already due on that cycle. If it

@@ -1,7 +1,7 @@
-// Timer i gets deadlines[i], in that order.
-fn heap_of(deadlines: [u32]) -> DeadlineHeap {
+// Timer i gets delays[i], in that order.
+fn heap_of(delays: [u32], now: u32 = 0) -> DeadlineHeap {
   var heap = DeadlineHeap()
-  for deadline in deadlines { heap.set(heap.add_timer(), deadline) }
+  for delay in delays { heap.set(heap.add_timer(), now, delay) }
   heap
 }
 
@@ -13,7 +13,7 @@ fn drain(edit heap: DeadlineHeap) -> List<Int> {
 
 test "timers come out as a stable sort by deadline would put them" (delays: List<u8>) {
   start = each(u32(0), 0xffff_ff80)
-  var heap = heap_of(delays.map(delay => start +% u32(delay)))
+  var heap = heap_of(delays.map(delay => u32(delay)), start)
   expect drain(edit heap) == List.filled_by(delays.size, i => i).sorted_by(i => delays[i])
 }
 
@@ -39,7 +39,7 @@ test "an entry can be moved from any position, and goes behind those that it tie
   deadline = each(u32(0), 10, 25, 43, 99)
   for moved in 0..lopsided.size {
     var heap = heap_of(lopsided)
-    heap.set(u32(moved), deadline)
+    heap.set(u32(moved), 0, deadline)
     expect heap.deadline(u32(moved)) == deadline
     timers = List.filled_by(lopsided.size, i => i)
     expect drain(edit heap)
@@ -47,16 +47,19 @@ test "an entry can be moved from any position, and goes behind those that it tie
   }
 }
 
+// This is enough for five levels. Checking a heap's tickets takes quadratic time.
+type Delays = List<u8> where it.size <= 100
+
 // No test could use up the tickets one at a time, so this one skips ahead. test/tickets.stet
 // doesn't.
-test "ties keep their order when the tickets run out" (delays: List<u8>, skip_at: u8) {
+test "ties keep their order when the tickets run out" (delays: Delays, skip_at: u8) {
   start: u32 = 0xffff_fffe
   var heap = DeadlineHeap()
   for i, delay in delays {
-    invariant heap.is_valid(i, start)
+    invariant heap.is_valid(start) and heap.turns().size == i
 
-    if i == Int(skip_at) % delays.size { heap.next_ticket = u32.max_value() - u32(delay % 3) }
-    heap.set(heap.add_timer(), start +% u32(delay % 4))
+    if i == Int(skip_at) % delays.size { heap.next_ticket = ticket_limit - delay % 3 }
+    heap.set(heap.add_timer(), start, u32(delay % 4))
   }
 
   expect drain(edit heap) == List.filled_by(delays.size, i => i).sorted_by(i => delays[i] % 4)
@@ -64,8 +67,8 @@ test "ties keep their order when the tickets run out" (delays: List<u8>, skip_at
 
 test "the tickets can run out as an entry is moved" {
   var heap = heap_of([9, 9, 9, 9, 9, 9, 5])
-  heap.next_ticket = u32.max_value()
-  heap.set(0, 9)
+  heap.next_ticket = ticket_limit
+  heap.set(0, 0, 9)
   expect heap.next_ticket == 8
   expect drain(edit heap) == [6, 1, 2, 3, 4, 5, 0]
 }
@@ -73,8 +76,8 @@ test "the tickets can run out as an entry is moved" {
 test "the tickets can run out while the root is vacant" {
   var heap = heap_of([9, 9, 9, 9, 9, 9, 5])
   expect heap.pop() == 6
-  heap.next_ticket = u32.max_value()
-  heap.set(6, 9)
+  heap.next_ticket = ticket_limit
+  heap.set(6, 5, 4)
   expect drain(edit heap) == [0, 1, 2, 3, 4, 5, 6]
 }
 
@@ -82,8 +85,8 @@ test "the tickets can run out while the root is vacant" {
 test "a vacant root takes no part in the order" {
   var heap = heap_of([0, 0x7000_0000, 0x7000_0001, 0x7000_0002])
   expect heap.pop() == 0 and heap.size() == 3 and heap.first_deadline() == 0x7000_0000
-  heap.set(1, 0x9000_0000)
-  heap.set(1, 0x8000_0001)
+  heap.set(1, 0x7000_0000, 0x2000_0000)
+  heap.set(1, 0x7000_0000, 0x1000_0001)
   expect drain(edit heap) == [2, 3, 1]
 }
 

@@ -89,7 +89,7 @@ test "any steps agree with the ordinary heap, as tickets run out" (seed: u64) {
       0..=10 => {
         delay = u32(rng.below(8) * grid)
         small.set(timer, now, delay)
-        plain.set(timer, now +% delay)
+        plain.set(timer, now, delay)
       }
       11..=12 => expect small.remove(timer) == plain.remove(timer)
       13 => small.next_ticket = max(small.next_ticket, ticket_limit - rng.below(3))
