@@ -15,7 +15,6 @@
 //
 // Siblings are spread out like that so that the leaves fill evenly.
 
-import sorted
 import ./key { Key, TimerNumber, ticket_limit, timer_limit }
 import ./order { half_range }
 
@@ -147,17 +146,21 @@ fn SmallHeap.make_room_and_set(edit self, timer: TimerNumber, now: u32, delay: u
   @next_ticket += 1
 }
 
-// Gives the keys the lowest tickets, in the same order, which frees all the rest. A sorted list is
-// also a valid heap.
+// Gives the keys the lowest tickets, in the same order, which frees all the rest. No key moves, so
+// the heap and its index stay valid.
 fn SmallHeap.renumber(edit self) {
-  @pending_behind = max(@size() - 1, 0)
-  sorted.sort_unstable(edit @keys, (a, b) => a.is_before(b))
-  for at in 0..capacity {
-    key = @keys[at]
-    @put(at, if key.is_pending() { Key(key.offset(), at, key.timer()) } else { key })
+  keys = @keys
+  for at, key in keys {
+    if key.is_pending() {
+      @keys[at] = Key(key.offset(), count_before(keys, key), key.timer())
+    }
   }
 
   @next_ticket = capacity
+}
+
+fn count_before(keys: [Key; capacity], key: Key) -> Int {
+  keys.count(other => other.is_before(key))
 }
 
 // Puts the horizon as far ahead as it can be, which leaves room for any delay.
