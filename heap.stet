@@ -8,8 +8,9 @@ part proofs/heap
 
 import ./order { Rank, half_range }
 import ./turns {
-  Turn, are_ahead_of, have_own_tickets, is_earliest, is_first, is_renumbering, is_scheduling,
-  pending_count, going_idle, renumbering_keeps_waits, newest_ticket_loses_ties,
+  Turn, are_ahead_of, going_idle, have_own_tickets, is_earliest, is_first, is_renumbering,
+  is_scheduling, newest_ticket_loses_ties, pending_count, renumbering_first_changes_nothing,
+  renumbering_keeps_waits,
 }
 
 // The position of a timer that has no deadline. Storing a `u32?` in its place is about 5% slower.
@@ -107,10 +108,11 @@ pub fn DeadlineHeap.set(edit self, timer: u32, now: u32, delay: u32) {
   spec turns = @turns()
   proof renumbering_keeps_waits(turns, (old self).turns(), now)
   entry = Entry { rank: Rank(now +% delay, u32(@next_ticket)), timer }
-  proof newest_ticket_loses_ties(turns, (old self).turns(), timer, turn_of(entry.rank))
+  proof newest_ticket_loses_ties(turns, timer, turn_of(entry.rank))
   @insert(entry, proof_only(now))
   @next_ticket += 1
   proof root_is_first(self, now)
+  proof renumbering_first_changes_nothing(@turns(), turns, (old self).turns(), timer, now +% delay)
 }
 
 // Puts an entry in place of any that its timer has.

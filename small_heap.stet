@@ -15,8 +15,15 @@
 //
 // Siblings are spread out like that so that the leaves fill evenly.
 
-import ./key { Key, TimerNumber, ticket_limit, timer_limit }
+part proofs/small_heap
+
+import ./key { Key, Offset, TimerNumber, ticket_limit, timer_limit }
 import ./order { half_range }
+import ./turns {
+  Turn, going_idle, have_own_tickets, is_earliest, is_first, is_renumbering, is_scheduling,
+  newest_ticket_loses_ties, pending_count, renumbering_first_changes_nothing,
+  renumbering_keeps_waits,
+}
 
 // A longer front suits busy devices, and a shorter one suits scattered deadlines.
 const front_size = 6
@@ -56,14 +63,25 @@ pub type SmallHeap {
 }
 
 pub fn SmallHeap.new() -> SmallHeap {
+  claim result.timer_count == 0 and every now: u32 { result.is_valid(now) }
+
   var heap = SmallHeap { keys: [Key.idle(0); capacity], positions: [0; timer_limit] }
-  for timer in 0..capacity { heap.put(timer, Key.idle(timer)) }
+  for timer in 0..capacity {
+    invariant every at in 0..timer { heap.keys[at] == Key.idle(at) and heap.positions[at] == at }
+
+    heap.put(timer, Key.idle(timer))
+  }
+
   heap
 }
 
 // Returns the new timer's number.
 pub fn SmallHeap.add_timer(edit self) -> u32 {
   require @timer_count < capacity
+  proved require @is_sound()
+  claim @is_still_valid(old self)
+  claim result == old @timer_count and @turns() == (old self).turns() + [none]
+  claim never panics
 
   @timer_count += 1
   u32(@timer_count - 1)
@@ -73,11 +91,26 @@ pub fn SmallHeap.size(self) -> Size { @pending_behind + Int(@keys[0].is_pending(
 
 pub fn SmallHeap.deadline(self, timer: u32) -> u32? {
   require timer < @timer_count
+  claim result == @turns()[timer]?.deadline
+  claim never panics
 
   @deadline_of(@keys[@find(timer)])
 }
 
 pub inline fn SmallHeap.first_deadline(self) -> u32? {
+  proved require @is_sound()
+  claim every now: u32 {
+    if @is_valid(now) { is_earliest(@turns(), result, now) }
+  }
+
+  claim never panics
+
+  prove every now: u32 {
+    if @is_valid(now) { is_earliest(@turns(), @turn_of(@head())?.deadline, now) }
+  } by {
+    head_fires_first(self, now)
+  }
+
   @ready_deadline() else @deadline_of(@keys[1])
 }
 
@@ -88,20 +121,28 @@ pub inline fn SmallHeap.ready_deadline(self) -> u32? { @deadline_of(@keys[0]) }
 // same one. `now` mustn't have passed a pending deadline.
 pub inline fn SmallHeap.set(edit self, timer: u32, now: u32, delay: u32) {
   require timer < @timer_count
+  proved require @is_valid(now), delay < half_range
+  claim @is_valid(now)
+  claim is_scheduling(@turns(), (old self).turns(), timer, now +% delay)
+  claim never panics
 
   offset = @offset_of(now, delay)
   if offset >= 0 or @next_ticket == ticket_limit { return @make_room_and_set(timer, now, delay) }
-  key = Key(offset, @next_ticket, timer)
-  @next_ticket += 1
-  @replace(key)
+  @set_offset(timer, offset, proof_only(now))
 }
 
 // Returns false if the timer had no deadline.
 pub fn SmallHeap.remove(edit self, timer: u32) -> Bool {
   require timer < @timer_count
+  proved require @is_sound()
+  claim @is_still_valid(old self)
+  claim result == ((old self).turns()[timer] is not none)
+  claim @turns() == (old self).turns().with_item_at(timer, none)
+  claim never panics
 
   at = @find(timer)
   if not @keys[at].is_pending() { return false }
+  proof size_counts_the_first_two(self, timer)
   if at == 0 {
     @keys[0] = Key.idle(timer)
   } else {
@@ -109,14 +150,32 @@ pub fn SmallHeap.remove(edit self, timer: u32) -> Bool {
     @pending_behind -= 1
   }
 
+  proof going_idle_keeps_it_valid(self, old self, timer)
   true
 }
 
 // Removes the timer that comes first, and returns it. One has to be pending.
 pub inline fn SmallHeap.pop(edit self) -> u32 {
+  proved require @is_sound(), @size() > 0
+  claim @is_still_valid(old self)
+  claim result < @timer_count and @turns() == (old self).turns().with_item_at(result, none)
+  claim every now: u32 {
+    if (old self).is_valid(now) { is_first((old self).turns(), result, now) }
+  }
+
+  claim never panics
+
   if not @keys[0].is_pending() { @retire_first() }
   timer = @keys[0].timer()
+  prove every now: u32 {
+    if @is_valid(now) { is_first(@turns(), timer, now) }
+  } by {
+    head_fires_first(self, now)
+  }
+
+  spec before = self
   @keys[0] = Key.idle(timer)
+  proof going_idle_keeps_it_valid(self, before, timer)
   u32(timer)
 }
 
@@ -129,6 +188,8 @@ inline fn SmallHeap.offset_of(self, now: u32, delay: u32) -> Int {
 }
 
 inline fn SmallHeap.find(self, timer: TimerNumber) -> Position {
+  claim result == @slot(timer)
+
   if @positions[timer] >= front_size { return @positions[timer] }
   var found: Position = 0
   for at in 1..front_size {
@@ -140,23 +201,57 @@ inline fn SmallHeap.find(self, timer: TimerNumber) -> Position {
 
 // This is rare. The horizon lasts for 2^31 cycles or more, and the tickets for about 2^24 calls.
 fn SmallHeap.make_room_and_set(edit self, timer: TimerNumber, now: u32, delay: u32) {
+  proved require @is_valid(now), timer < @timer_count, delay < half_range
+  claim @is_valid(now)
+  claim is_scheduling(@turns(), (old self).turns(), timer, now +% delay)
+  claim never panics
+
   if @next_ticket == ticket_limit { @renumber() }
+  spec turns = @turns()
   @move_horizon(now)
-  @replace(Key(@offset_of(now, delay), @next_ticket, timer))
+  @set_offset(timer, @offset_of(now, delay), proof_only(now))
+  proof renumbering_first_changes_nothing(@turns(), turns, (old self).turns(), timer, now +% delay)
+}
+
+inline fn SmallHeap.set_offset(edit self, timer: TimerNumber, offset: Offset, now: ProofOnly<u32>) {
+  spec turn = Turn { deadline: old @horizon +% u32.wrap(offset), ticket: old @next_ticket }
+
+  proved require @is_valid(now), timer < @timer_count, @next_ticket < ticket_limit
+  proved require 0 <= offset + Int(@horizon -% now) < half_range
+  claim @is_valid(now) and is_scheduling(@turns(), (old self).turns(), timer, turn.deadline)
+  claim never panics
+
+  key = Key(offset, @next_ticket, timer)
   @next_ticket += 1
+  proof newest_ticket_loses_ties((old self).turns(), timer, turn)
+  spec before = self
+  prove before.turns() == (old self).turns()
+  @replace(key)
+  proof taking_a_key_sets_a_turn(self, before, key)
 }
 
 // Gives the keys the lowest tickets, in the same order, which frees all the rest. No key moves, so
 // the heap and its index stay valid.
 fn SmallHeap.renumber(edit self) {
+  proved require @is_sound()
+  claim @is_still_valid(old self) and @next_ticket == capacity
+  claim is_renumbering(@turns(), (old self).turns())
+  claim never panics
+
   keys = @keys
   for at, key in keys {
+    invariant every i in 0..capacity {
+      @keys[i] == if i < at { renumbered(keys, keys[i]) } else { keys[i] }
+    }
+
+    proof count_is_a_ticket(keys, at)
     if key.is_pending() {
       @keys[at] = Key(key.offset(), count_before(keys, key), key.timer())
     }
   }
 
   @next_ticket = capacity
+  proof renumbering_keeps_order(self, old self)
 }
 
 fn count_before(keys: [Key; capacity], key: Key) -> Int {
@@ -165,30 +260,64 @@ fn count_before(keys: [Key; capacity], key: Key) -> Int {
 
 // Puts the horizon as far ahead as it can be, which leaves room for any delay.
 fn SmallHeap.move_horizon(edit self, now: u32) {
+  proved require @is_valid(now)
+  claim @is_valid(now) and @turns() == (old self).turns()
+  claim @horizon -% now == u32.max_value()
+  claim never panics
+
+  proof size_is_zero_when_all_are_idle(self)
   horizon = now +% u32.max_value()
   distance = horizon -% @horizon
   @horizon = horizon
-  if @size() == 0 { return }
-  for edit key in @keys {
-    if key.is_pending() {
-      key = Key(key.offset() - distance, key.ticket(), key.timer())
+  if @size() > 0 {
+    for at in 0..capacity {
+      invariant every i in 0..capacity {
+        if i < at {
+          is_shifted(@keys[i], (old @keys)[i], distance)
+        } else {
+          @keys[i] == (old @keys)[i]
+        }
+      }
+
+      key = @keys[at]
+      if key.is_pending() {
+        @keys[at] = Key(key.offset() - distance, key.ticket(), key.timer())
+      }
     }
   }
+
+  proof shifting_keeps_turns(self, old self, now)
 }
 
 // Moves an idle first key behind the pending ones.
 fn SmallHeap.retire_first(edit self) {
+  proved require @is_sound(), @size() > 0, not @keys[0].is_pending()
+  claim @is_still_valid(old self) and @turns() == (old self).turns() and @keys[0].is_pending()
+  claim never panics
+
+  proof size_is_zero_when_all_are_idle(self)
+  proof head_is_least(self)
   @pending_behind -= 1
   @replace_first(@keys[0])
+  proof taking_a_key_sets_a_turn(self, old self, (old @keys)[0])
 }
 
 // Puts a pending key in place of the one that its timer has.
 inline fn SmallHeap.replace(edit self, key: Key) {
+  proved require @is_arranged(), @pending_behind <= capacity
+  proved require key.is_pending(), key.timer() < @timer_count
+  claim @has_taken(key, old self)
+  claim @size() == (old self).size() + Int(not (old self).key_of(key.timer()).is_pending())
+  claim never panics
+
   if @keys[0].timer() == key.timer() { @replace_first(key) } else { @replace_behind(key) }
 }
 
-// The index has to say that the key's timer is in the front.
 inline fn SmallHeap.replace_first(edit self, key: Key) {
+  proved require @is_arranged(), @keys[0].timer() == key.timer()
+  claim @has_taken(key, old self)
+  claim @keys[0].is_pending() == (key.is_pending() or (old @keys)[1].is_pending())
+
   // With this as a branch, the processor can start on the next event before it has the new key.
   if key.is_before(@keys[1]) {
     @keys[0] = key
@@ -205,12 +334,21 @@ inline fn SmallHeap.replace_first(edit self, key: Key) {
 
 // Replaces a key that isn't the first. If the new one is idle, the old one has to be pending.
 fn SmallHeap.replace_behind(edit self, key: Key) {
+  spec was_pending = (old self).key_of(key.timer()).is_pending()
+
+  proved require @is_arranged(), key.timer() < @timer_count, @pending_behind <= capacity
+  proved require key.timer() != @keys[0].timer(), key.is_pending() or was_pending
+  claim @has_taken(key, old self)
+  claim @size() == (old self).size() + Int(not was_pending)
+  claim @keys[0].is_pending() == (old @keys)[0].is_pending() or not was_pending
+  claim never panics
+
   at = @find(key.timer())
   if not @keys[at].is_pending() {
     if not @keys[0].is_pending() {
       // The two timers trade places, since one idle key is as good as another.
       @put(at, @keys[0])
-      @positions[key.timer()] = root
+      @put(0, Key.idle(key.timer()))
       return @replace_first(key)
     }
 
@@ -221,8 +359,13 @@ fn SmallHeap.replace_behind(edit self, key: Key) {
 }
 
 inline fn SmallHeap.replace_in_front(edit self, gap: Position, key: Key) {
+  proved require @is_arranged(), 0 < gap < front_size, @keys[gap].timer() == key.timer()
+  claim @has_taken(key, old self)
+  claim @keys[0].is_pending() == (old @keys)[0].is_pending()
+
   joining = if @belongs_in_front(key) { key } else { @sink(key) }
   for at in 1..root { @keys[at] = @keys[at + Int(at >= gap)] }
+  prove @with_root(joining).has_swapped(key, old self)
   @join_front(joining)
 }
 
@@ -231,6 +374,9 @@ inline fn SmallHeap.replace_in_front(edit self, gap: Position, key: Key) {
 // that has to rise or sink.
 inline fn SmallHeap.replace_in_tree(edit self, gap: Position, key: Key) {
   require gap >= upper
+  proved require @is_arranged(), @keys[gap].timer() == key.timer(), key.timer() < @timer_count
+  claim @has_taken(key, old self)
+  claim @keys[0].is_pending() == (old @keys)[0].is_pending()
 
   upper_at = upper + ((gap - upper) & 3)
   (middle_at, leaf_at, first, second) = if gap < middle {
@@ -251,6 +397,7 @@ inline fn SmallHeap.replace_in_tree(edit self, gap: Position, key: Key) {
     @put(middle_at, first)
     @put(upper_at, @keys[root])
     @positions[key.timer()] = root
+    prove @with_root(key).has_swapped(key, old self)
     @join_front(key)
   } else {
     (rising, leaf_key) = in_order(key, second)
@@ -258,6 +405,7 @@ inline fn SmallHeap.replace_in_tree(edit self, gap: Position, key: Key) {
     (upper_key, middle_key) = in_order(rising, first)
     @put(middle_at, middle_key)
     @put(upper_at, upper_key)
+    prove @has_swapped(key, old self)
   }
 }
 
@@ -267,6 +415,12 @@ inline fn SmallHeap.belongs_in_front(self, key: Key) -> Bool {
 
 // Treats the root as empty, and sorts `key` into the front. An idle first key stays where it is.
 inline fn SmallHeap.join_front(edit self, key: Key) {
+  proved require @with_root(key).is_tree_indexed(), @with_root(key).is_front_indexed()
+  proved require @is_tree_ordered(), @is_front_ordered(root)
+  proved require @is_above_tree(key), @is_above_tree(@keys[root - 1])
+  claim @is_arranged() and @has_keys_of((old self).with_root(key))
+  claim @keys[0].is_pending() == (old @keys)[0].is_pending()
+
   var carried = key
   for at in reverse 1..root { (carried, @keys[at + 1]) = in_order(carried, @keys[at]) }
   if @keys[0].is_pending() {
@@ -278,6 +432,13 @@ inline fn SmallHeap.join_front(edit self, key: Key) {
 
 // Adds `key` to the tree below the root, and takes out the earliest one there, for the front.
 inline fn SmallHeap.sink(edit self, key: Key) -> Key {
+  proved require @is_tree_indexed(), @is_tree_ordered()
+  proved require key.timer() < capacity, @tree_key(key.timer()) is none
+  claim @is_tree_indexed() and @is_tree_ordered() and @is_above_tree(result)
+  claim every at in 0..front_size { @keys[at] == (old @keys)[at] }
+  claim result == key or any at in upper..middle { result == (old @keys)[at] }
+  claim @has_traded(key, result, old self)
+
   child = @earliest_of_four(upper, 1)
   (earliest, past_root) = in_order(key, child.key)
   @positions[earliest.timer()] = root
@@ -319,38 +480,34 @@ inline fn in_order(a: Key, b: Key) -> (Key, Key) {
   if b.is_before(a) { (b, a) } else { (a, b) }
 }
 
-spec fn parent_of(at: Position) -> Int {
-  if at < upper {
-    at - 1
-  } else if at < middle {
-    root
-  } else if at < leaves {
-    upper + (at - middle) % 4
-  } else {
-    middle + (at - leaves) % 16
-  }
+// What the heap means. See turns.stet.
+pub spec fn SmallHeap.turns(self) -> [Turn?] {
+  opaque
+
+  claim result.size == @timer_count
+  claim every timer in 0..result.size { result[timer] == @turn_of(@key_of(timer)) }
+
+  range_list(0, @timer_count).map(timer => @turn_of(@key_of(timer)))
 }
 
+// All that the heap relies on, apart from where the clock is.
+pub spec fn SmallHeap.is_sound(self) -> Bool {
+  @is_arranged()
+    and (every timer in @timer_count..capacity { not @key_of(timer).is_pending() })
+    and pending_count(@turns()) == @size()
+    and have_own_tickets(@turns(), @next_ticket)
+}
+
+// The clock hasn't passed a deadline, and so it hasn't passed the horizon if any is pending.
 pub spec fn SmallHeap.is_valid(self, now: u32) -> Bool {
-  @pending_behind == @keys[1..].count(key => key.is_pending()) and every at in 0..capacity {
-    key = @keys[at]
-
-    // The index knows where it is, and no timer is here twice.
-    key.timer() < capacity
-      and @find(key.timer()) == at
-      // The leaves that aren't looked at hold no timer that has been added.
-      and (at < half_full or @timer_count > half_full or key.timer() >= half_full)
-      and (not key.is_pending() or @is_valid_pending(at, now))
+  @is_sound() and every timer in 0..capacity {
+    key = @key_of(timer)
+    not key.is_pending() or 0 <= key.offset() + Int(@horizon -% now) < half_range
   }
 }
 
-spec fn SmallHeap.is_valid_pending(self, at: Position, now: u32) -> Bool {
-  key = @keys[at]
-  key.is_pending()
-    and key.timer() < @timer_count
-    // It comes after its parent, and would come before a new key with the same deadline.
-    and (at == 0 or (at == 1 and not @keys[0].is_pending()) or @keys[parent_of(at)].is_before(key))
-    and key.ticket() < @next_ticket
-    // The clock hasn't passed it.
-    and 0 <= key.offset() + Int(@horizon -% now) < half_range
+// A change since `before` has left the heap valid for any reading of the clock that it was valid
+// for.
+pub spec fn SmallHeap.is_still_valid(self, before: SmallHeap) -> Bool {
+  @is_sound() and every now: u32 { not before.is_valid(now) or @is_valid(now) }
 }

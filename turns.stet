@@ -99,13 +99,22 @@ pub proof fn renumbering_keeps_waits(after: [Turn?], before: [Turn?], now: u32) 
   prove after.map(turn => turn is not none) == before.map(turn => turn is not none)
 }
 
-pub proof fn newest_ticket_loses_ties(turns: [Turn?], before: [Turn?], timer: Int, turn: Turn) {
-  require 0 <= timer < turns.size,
-    is_renumbering(turns, before),
-    have_own_tickets(turns, turn.ticket)
+pub proof fn newest_ticket_loses_ties(turns: [Turn?], timer: Int, turn: Turn) {
+  require 0 <= timer < turns.size, have_own_tickets(turns, turn.ticket)
 
   after = turns.with_item_at(timer, turn)
-  claim is_scheduling(after, before, timer, turn.deadline)
+  claim is_scheduling(after, turns, timer, turn.deadline)
   claim have_own_tickets(after, turn.ticket + 1)
   claim pending_count(after) == pending_count(turns) + Int(turns[timer] is none)
+}
+
+pub proof fn renumbering_first_changes_nothing(
+  after: [Turn?],
+  renumbered: [Turn?],
+  before: [Turn?],
+  timer: Int,
+  deadline: u32,
+) {
+  require is_renumbering(renumbered, before), is_scheduling(after, renumbered, timer, deadline)
+  claim is_scheduling(after, before, timer, deadline)
 }
