@@ -35,7 +35,7 @@ pub type EventQueue<Event: Plain> {
   events: List<Event>,
   deadlines: Deadlines,
 }
-  tested claim @deadlines.is_valid(@events.size, @now)
+  claim @deadlines.is_valid(@now) and @deadlines.turns().size == @events.size
 
 pub fn EventQueue.new(start: u32 = 0) -> EventQueue<Event> {
   EventQueue { now: start, events: [], deadlines: Deadlines() }
@@ -44,6 +44,8 @@ pub fn EventQueue.new(start: u32 = 0) -> EventQueue<Event> {
 // Adds an idle timer, which gives `event` each time that it fires. This is the only call that
 // allocates.
 pub fn EventQueue.add_timer(edit self, event: Event) -> Timer {
+  require @events.size < u32.max_value()
+
   @events.push(event)
   Timer { index: @deadlines.add_timer(@now) }
 }
@@ -51,6 +53,7 @@ pub fn EventQueue.add_timer(edit self, event: Event) -> Timer {
 // Sets a timer to fire `delay` cycles from now, after any that are already due on that cycle. If it
 // was pending, its old deadline is forgotten.
 pub inline fn EventQueue.schedule_in(edit self, timer: Timer, delay: Int) fails OutOfRange {
+  require @has(timer)
   claim fails == (delay < 0 or delay >= 1 << 31)
   claim if fails { identical(self, old self) }
   claim @now == old @now
@@ -63,6 +66,7 @@ pub inline fn EventQueue.schedule_in(edit self, timer: Timer, delay: Int) fails 
 // The same, for when the counter next reads `cycle`. A cycle that has just passed is almost the
 // counter's whole range ahead, so it's refused.
 pub inline fn EventQueue.schedule_at(edit self, timer: Timer, cycle: u32) fails OutOfRange {
+  require @has(timer)
   claim fails == ((Int(cycle) - old @now).floor_mod(1 << 32) >= 1 << 31)
   claim if fails { identical(self, old self) }
   claim @now == old @now
@@ -73,8 +77,9 @@ pub inline fn EventQueue.schedule_at(edit self, timer: Timer, cycle: u32) fails 
 
 // Makes a timer idle, and returns whether it was pending.
 pub fn EventQueue.cancel(edit self, timer: Timer) -> Bool {
-  tested claim result == ((old self).cycles_until(timer) is not none)
-  tested claim @cycles_until(timer) is none
+  require @has(timer)
+  claim result == ((old self).cycles_until(timer) is not none)
+  claim @cycles_until(timer) is none
   claim @now == old @now
   claim never allocates
 
@@ -102,6 +107,9 @@ pub inline fn EventQueue.advance(edit self, edit cycles: Int) -> Event? {
 
   claim never allocates
 
+  proof deadlines.valid_turns(@deadlines, @now)
+  proof deadlines.time_passes(@deadlines, @now, min(@cycles_until_next() else cycles, cycles))
+
   // This only does what the next case would, but it's the usual one and takes fewer jumps.
   if @deadlines.ready_deadline() is some(deadline) and @cycles_to(deadline) <= cycles {
     cycles -= @cycles_to(deadline)
@@ -122,6 +130,7 @@ pub inline fn EventQueue.advance(edit self, edit cycles: Int) -> Event? {
 
 // Returns none if the timer is idle.
 pub fn EventQueue.cycles_until(self, timer: Timer) -> Int? {
+  require @has(timer)
   claim never allocates
 
   @cycles_to(try @deadlines.deadline(timer.index))
@@ -139,5 +148,7 @@ pub fn EventQueue.pending_count(self) -> Size {
 
   @deadlines.size()
 }
+
+inline fn EventQueue.has(self, timer: Timer) -> Bool { @deadlines.has(timer.index) }
 
 inline fn EventQueue.cycles_to(self, cycle: u32) -> u32 { cycle -% @now }

@@ -60,6 +60,8 @@ pub fn DeadlineHeap.add_timer(edit self) -> u32 {
   timer
 }
 
+pub inline fn DeadlineHeap.timer_count(self) -> Size { @positions.size }
+
 pub fn DeadlineHeap.size(self) -> Size { @used - Int(@is_root_vacant) }
 
 pub fn DeadlineHeap.deadline(self, timer: u32) -> u32? {

@@ -20,8 +20,8 @@ part proofs/small_heap
 import ./key { Key, Offset, TimerNumber, ticket_limit, timer_limit }
 import ./order { half_range }
 import ./turns {
-  Turn, going_idle, have_own_tickets, is_earliest, is_first, is_renumbering, is_scheduling,
-  newest_ticket_loses_ties, pending_count, renumbering_first_changes_nothing,
+  Turn, going_idle, have_own_tickets, is_due_before, is_earliest, is_first, is_renumbering,
+  is_scheduling, newest_ticket_loses_ties, pending_count, renumbering_first_changes_nothing,
   renumbering_keeps_waits,
 }
 
@@ -63,7 +63,8 @@ pub type SmallHeap {
 }
 
 pub fn SmallHeap.new() -> SmallHeap {
-  claim result.timer_count == 0 and every now: u32 { result.is_valid(now) }
+  claim result.timer_count == 0 and result.is_sound()
+  claim every now: u32 { result.is_valid(now) }
 
   var heap = SmallHeap { keys: [Key.idle(0); capacity], positions: [0; timer_limit] }
   for timer in 0..capacity {

@@ -21,6 +21,10 @@ pub spec fn are_ahead_of(turns: [Turn?], now: u32) -> Bool {
   }
 }
 
+pub spec fn is_due_before(turns: [Turn?], now: u32, cycles: Int) -> Bool {
+  any timer in 0..turns.size { turns[timer] is some(turn) and turn.wait(now) < cycles }
+}
+
 // No two timers have the same ticket, and all would win a tie against `next_ticket`.
 pub spec fn have_own_tickets(turns: [Turn?], next_ticket: Int) -> Bool {
   every a in 0..turns.size {
@@ -84,6 +88,23 @@ pub spec fn is_scheduling(after: [Turn?], before: [Turn?], timer: Int, deadline:
     }
 }
 
+// The earliest of `all` have been moved to another heap, in order, and the rest are `left`.
+pub spec fn is_partly_moved(all: [Turn?], left: [Turn?], moved: [Turn?], now: u32) -> Bool {
+  left.size == all.size and moved.size == all.size and every a in 0..all.size {
+    if moved[a] is some(turn) {
+      left[a] is none
+        and all[a] is some(was)
+        and was.deadline == turn.deadline
+        and every b in 0..all.size {
+          (if left[b] is some(later) { was.is_before(later, now) })
+            and (moved[b] is none or wins_tie(moved[a], moved[b]) == wins_tie(all[a], all[b]))
+        }
+    } else {
+      left[a] == all[a]
+    }
+  }
+}
+
 pub proof fn going_idle(turns: [Turn?], timer: Int, next_ticket: Int) {
   require 0 <= timer < turns.size, have_own_tickets(turns, next_ticket)
   claim have_own_tickets(turns.with_item_at(timer, none), next_ticket)
@@ -117,4 +138,17 @@ pub proof fn renumbering_first_changes_nothing(
 ) {
   require is_renumbering(renumbered, before), is_scheduling(after, renumbered, timer, deadline)
   claim is_scheduling(after, before, timer, deadline)
+}
+
+pub proof fn moving_the_first(
+  all: [Turn?],
+  left: [Turn?],
+  moved: [Turn?],
+  after: [Turn?],
+  timer: Int,
+  now: u32,
+) {
+  require is_partly_moved(all, left, moved, now), is_first(left, timer, now)
+  require left[timer] is some(turn) and is_scheduling(after, moved, timer, turn.deadline)
+  claim is_partly_moved(all, left.with_item_at(timer, none), after, now)
 }

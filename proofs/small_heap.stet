@@ -192,6 +192,17 @@ proof fn head_fires_first(heap: SmallHeap, now: u32) {
   }
 }
 
+pub proof fn time_passes(heap: SmallHeap, now: u32, cycles: Int) {
+  require heap.is_valid(now), cycles >= 0, not is_due_before(heap.turns(), now, cycles)
+  claim heap.is_valid(u32.wrap(now + cycles))
+
+  prove every timer in 0..heap.timer_count {
+    if heap.turns()[timer] is some(turn) {
+      turn.wait(now) == heap.key_of(timer).offset() + Int(heap.horizon -% now)
+    }
+  }
+}
+
 // The rare steps that rewrite every pending key
 
 spec fn renumbered(keys: [Key; capacity], key: Key) -> Key {
