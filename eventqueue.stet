@@ -7,6 +7,7 @@ pub module
 
 import ./deadlines { Deadlines }
 import ./order { half_range }
+import ./turns { Turn }
 
 // The furthest ahead that a deadline can be, which is just under half the counter's range.
 pub const max_delay = half_range - 1
@@ -38,6 +39,10 @@ pub type EventQueue<Event: Plain> {
   claim @deadlines.is_valid(@now) and @deadlines.turns().size == @events.size
 
 pub fn EventQueue.new(start: u32 = 0) -> EventQueue<Event> {
+  claim result.now == start and result.pending_count() == 0
+  claim result.timer_count() == 0
+  claim never panics
+
   EventQueue { now: start, events: [], deadlines: Deadlines() }
 }
 
@@ -45,9 +50,18 @@ pub fn EventQueue.new(start: u32 = 0) -> EventQueue<Event> {
 // allocates.
 pub fn EventQueue.add_timer(edit self, event: Event) -> Timer {
   require @events.size < u32.max_value()
+  claim result.number() == (old self).timer_count()
+    and @timer_count() == (old self).timer_count() + 1
+  claim identical(@event_of(result), event) and @wait_of(result) is none
+  claim @keeps_others(result, old self, 0) and @now == old @now
+  claim @pending_count() == (old self).pending_count()
+  claim never panics
+  claim terminates
 
   @events.push(event)
-  Timer { index: @deadlines.add_timer(@now) }
+  timer = Timer { index: @deadlines.add_timer(@now) }
+  proof turns.renumbering_keeps_waits(@deadlines.turns(), (old @deadlines).turns() + [none], @now)
+  timer
 }
 
 // Sets a timer to fire `delay` cycles from now, after any that are already due on that cycle. If it
@@ -56,11 +70,20 @@ pub inline fn EventQueue.schedule_in(edit self, timer: Timer, delay: Int) fails 
   require @has(timer)
   claim fails == (delay < 0 or delay >= 1 << 31)
   claim if fails { identical(self, old self) }
+  claim if succeeds { @has_scheduled(timer, delay, old self) }
   claim @now == old @now
   claim never allocates
+  claim never panics
+  claim terminates
 
   if not 0 <= delay <= max_delay { fail OutOfRange { delay } }
   @deadlines.set(timer.index, @now, u32(delay))
+  proof turns.scheduling_counts_once(
+    @deadlines.turns(),
+    (old @deadlines).turns(),
+    timer.index,
+    @now +% u32(delay),
+  )
 }
 
 // The same, for when the counter next reads `cycle`. A cycle that has just passed is almost the
@@ -69,8 +92,14 @@ pub inline fn EventQueue.schedule_at(edit self, timer: Timer, cycle: u32) fails 
   require @has(timer)
   claim fails == ((Int(cycle) - old @now).floor_mod(1 << 32) >= 1 << 31)
   claim if fails { identical(self, old self) }
+  claim if succeeds {
+    @has_scheduled(timer, (Int(cycle) - @now).floor_mod(1 << 32), old self)
+  }
+
   claim @now == old @now
   claim never allocates
+  claim never panics
+  claim terminates
 
   @schedule_in(timer, @cycles_to(cycle))
 }
@@ -80,8 +109,11 @@ pub fn EventQueue.cancel(edit self, timer: Timer) -> Bool {
   require @has(timer)
   claim result == ((old self).cycles_until(timer) is not none)
   claim @cycles_until(timer) is none
+  claim @has_made_idle(timer, old self, 0)
   claim @now == old @now
   claim never allocates
+  claim never panics
+  claim terminates
 
   @deadlines.remove(timer.index)
 }
@@ -98,14 +130,25 @@ pub inline fn EventQueue.advance(edit self, edit cycles: Int) -> Event? {
   claim @now == (old @now + (old cycles - cycles)).floor_mod(1 << 32)
   claim 0 <= cycles <= old cycles
 
-  // It stops at the deadline that the heap puts first, if that's in reach.
+  // It stops at the earliest deadline, if that's in reach.
   claim if (old self).cycles_until_next() is some(due) and due <= old cycles {
     result is not none and cycles == old cycles - due
   } else {
     result is none and cycles == 0
   }
 
+  // The event is that of the timer that came before all the others, on its exact cycle.
+  claim if result is some(event) {
+    any timer: Timer {
+      @has_fired(timer, old self, old cycles - cycles) and identical(@event_of(timer), event)
+    }
+  } else {
+    @has_waited(old self, old cycles)
+  }
+
   claim never allocates
+  claim never panics
+  claim terminates
 
   proof deadlines.valid_turns(@deadlines, @now)
   proof deadlines.time_passes(@deadlines, @now, min(@cycles_until_next() else cycles, cycles))
@@ -114,13 +157,17 @@ pub inline fn EventQueue.advance(edit self, edit cycles: Int) -> Event? {
   if @deadlines.ready_deadline() is some(deadline) and @cycles_to(deadline) <= cycles {
     cycles -= @cycles_to(deadline)
     @now = deadline
-    return @events[@deadlines.pop_ready()]
+    timer = Timer { index: @deadlines.pop_ready() }
+    prove @has_fired(timer, old self, old cycles - cycles)
+    return @events[timer.index]
   }
 
   if @cycles_until_next() is some(wait) and wait <= cycles {
     cycles -= wait
     @now +%= u32(wait)
-    return @events[@deadlines.pop()]
+    timer = Timer { index: @deadlines.pop() }
+    prove @has_fired(timer, old self, old cycles - cycles)
+    return @events[timer.index]
   }
 
   @now +%= u32.wrap(cycles)
@@ -131,20 +178,35 @@ pub inline fn EventQueue.advance(edit self, edit cycles: Int) -> Event? {
 // Returns none if the timer is idle.
 pub fn EventQueue.cycles_until(self, timer: Timer) -> Int? {
   require @has(timer)
+  claim result == @wait_of(timer)
   claim never allocates
+  claim never panics
 
   @cycles_to(try @deadlines.deadline(timer.index))
 }
 
 // How long a processor can run before anything is due. Returns none if every timer is idle.
 pub inline fn EventQueue.cycles_until_next(self) -> Int? {
+  claim result is none or any timer: Timer { @wait_of(timer) == result }
+  claim every timer: Timer {
+    if @wait_of(timer) is some(wait) { result is some(earliest) and earliest <= wait }
+  }
+
   claim never allocates
+  claim never panics
+
+  prove every index, turn in @deadlines.turns() {
+    @wait_of(Timer { index: u32.wrap(index) }) == turn?.wait(@now)
+  }
 
   @cycles_to(try @deadlines.first_deadline())
 }
 
 pub fn EventQueue.pending_count(self) -> Size {
+  claim result
+    == range_list(0, @timer_count()).count(n => @wait_of(Timer { index: u32.wrap(n) }) is not none)
   claim never allocates
+  claim never panics
 
   @deadlines.size()
 }
@@ -152,3 +214,100 @@ pub fn EventQueue.pending_count(self) -> Size {
 inline fn EventQueue.has(self, timer: Timer) -> Bool { @deadlines.has(timer.index) }
 
 inline fn EventQueue.cycles_to(self, cycle: u32) -> u32 { cycle -% @now }
+
+// The words that the claims use.
+
+// Timers are numbered from 0, as they're added.
+pub spec fn Timer.number(self) -> Int { @index }
+
+pub spec fn EventQueue.timer_count(self) -> Int { @events.size }
+
+pub spec fn EventQueue.event_of(self, timer: Timer) -> Event? { @events.get(timer.index) }
+
+// What `cycles_until` returns, but for any timer at all.
+pub spec fn EventQueue.wait_of(self, timer: Timer) -> Int? { (try @turn_of(timer)).wait(@now) }
+
+// Both timers are pending, and `a` will fire first.
+pub spec fn EventQueue.is_before(self, a: Timer, b: Timer) -> Bool {
+  @turn_of(a) is some(first) and @turn_of(b) is some(second) and first.is_before(second, @now)
+}
+
+pub spec fn EventQueue.is_next(self, timer: Timer) -> Bool {
+  @wait_of(timer) is not none and every other: Timer {
+    other == timer or @wait_of(other) is none or @is_before(timer, other)
+  }
+}
+
+// Every timer but `changed` has the event and the deadline that it had `cycles` ago, and they're in
+// the same order.
+pub spec fn EventQueue.keeps_others(
+  self,
+  changed: Timer?,
+  before: EventQueue<Event>,
+  cycles: Int,
+) -> Bool {
+  (every timer: Timer {
+    if timer != changed {
+      identical(@event_of(timer), before.event_of(timer))
+        and if before.wait_of(timer) is some(wait) {
+          @wait_of(timer) == wait - cycles
+        } else {
+          @wait_of(timer) is none
+        }
+    }
+  })
+    and every a: Timer {
+      every b: Timer {
+        a == changed or b == changed or @is_before(a, b) == before.is_before(a, b)
+      }
+    }
+}
+
+// The timer is due in `delay` cycles, after exactly those others that are due by then.
+pub spec fn EventQueue.has_scheduled(
+  self,
+  timer: Timer,
+  delay: Int,
+  before: EventQueue<Event>,
+) -> Bool {
+  @wait_of(timer) == delay
+    and identical(@events, before.events)
+    and @keeps_others(timer, before, 0)
+    and @pending_count() == before.pending_count() + Int(before.wait_of(timer) is none)
+    and every other: Timer {
+      if other != timer and @wait_of(other) is some(wait) {
+        @is_before(other, timer) == (wait <= delay) and @is_before(timer, other) == (wait > delay)
+      }
+    }
+}
+
+pub spec fn EventQueue.has_made_idle(
+  self,
+  timer: Timer,
+  before: EventQueue<Event>,
+  cycles: Int,
+) -> Bool {
+  @wait_of(timer) is none
+    and identical(@events, before.events)
+    and @keeps_others(timer, before, cycles)
+    and @pending_count() == before.pending_count() - Int(before.wait_of(timer) is not none)
+}
+
+pub spec fn EventQueue.has_fired(
+  self,
+  timer: Timer,
+  before: EventQueue<Event>,
+  cycles: Int,
+) -> Bool {
+  before.is_next(timer)
+    and before.wait_of(timer) == cycles
+    and @has_made_idle(timer, before, cycles)
+}
+
+pub spec fn EventQueue.has_waited(self, before: EventQueue<Event>, cycles: Int) -> Bool {
+  identical(@events, before.events)
+    and @keeps_others(none, before, cycles)
+    and @pending_count() == before.pending_count()
+}
+
+spec fn EventQueue.turn_of(self, timer: Timer) -> Turn? { try @deadlines.turns().get(timer.index) }

@@ -152,3 +152,11 @@ pub proof fn moving_the_first(
   require left[timer] is some(turn) and is_scheduling(after, moved, timer, turn.deadline)
   claim is_partly_moved(all, left.with_item_at(timer, none), after, now)
 }
+
+pub proof fn scheduling_counts_once(after: [Turn?], before: [Turn?], timer: Int, deadline: u32) {
+  require is_scheduling(after, before, timer, deadline)
+  claim pending_count(after) == pending_count(before) + Int(before[timer] is none)
+
+  prove after.map(turn => turn is not none)
+    == before.with_item_at(timer, after[timer]).map(turn => turn is not none)
+}
