@@ -211,7 +211,11 @@ pub fn EventQueue.pending_count(self) -> Size {
   @deadlines.size()
 }
 
-inline fn EventQueue.has(self, timer: Timer) -> Bool { @deadlines.has(timer.index) }
+inline fn EventQueue.has(self, timer: Timer) -> Bool {
+  claim result == (timer.number() < @timer_count())
+
+  @deadlines.has(timer.index)
+}
 
 inline fn EventQueue.cycles_to(self, cycle: u32) -> u32 { cycle -% @now }
 

@@ -1,0 +1,161 @@
+// Laws about any sequence of calls, which use only what a caller can. This file is only here for
+// its proofs, and has no "pub module" line, so the package's users can't import it.
+
+import ./eventqueue { EventQueue, OutOfRange, Timer }
+
+// It's as unlike an Int as an event can be, so that the queue's claims are proved for a second
+// type.
+pub type Event = interrupt | sample(F64) | blit([u8; 4])
+
+spec data Pending { timer: Timer, cycle: Int }
+
+// The model in SPEC.md: a list in the order of scheduling, with a clock that never wraps.
+spec data PlainList { now: Int, events: List<Event>, pending: List<Pending> }
+
+spec fn PlainList.find(self, timer: Timer) -> Int? {
+  @pending.find_where(entry => entry.timer == timer)
+}
+
+spec fn PlainList.cancel(self, timer: Timer) -> PlainList {
+  at = @find(timer) else return self
+  PlainList { ..self, pending: @pending.without(at) }
+}
+
+spec fn PlainList.schedule(self, timer: Timer, cycle: Int) -> PlainList {
+  PlainList { ..self, pending: @cancel(timer).pending + [Pending { timer, cycle }] }
+}
+
+// Scans from the start, so the first of a tie wins.
+spec fn earliest(pending: [Pending]) -> Int {
+  require pending.size > 0
+  claim 0 <= result < pending.size
+  claim every at, entry in pending {
+    pending[result].cycle < entry.cycle or (pending[result].cycle == entry.cycle and result <= at)
+  }
+
+  last = pending.size - 1
+  if last == 0 { return 0 }
+  best = earliest(pending[..last])
+  if pending[last].cycle < pending[best].cycle { last } else { best }
+}
+
+spec fn PlainList.due_by(self, end: Int) -> Pending? {
+  if @pending.size == 0 { return none }
+  first = @pending[earliest(@pending)]
+  if first.cycle <= end { first } else { none }
+}
+
+spec fn PlainList.run_to(self, end: Int) -> PlainList {
+  due = @due_by(end) else return PlainList { ..self, now: end }
+  PlainList { ..@cancel(due.timer), now: due.cycle }
+}
+
+// A queue, and a plain list that has been given the same calls. Each method claims that their
+// answers are the same, and this type's claim carries that on to the next call.
+pub type Pair { queue: EventQueue<Event>, list: ProofOnly<PlainList> }
+  claim agree(@queue, @list)
+
+spec fn agree(queue: EventQueue<Event>, list: PlainList) -> Bool {
+  queue.now == list.now.floor_mod(1 << 32)
+    and queue.timer_count() == list.events.size
+    and queue.pending_count() == list.pending.size
+    and (every timer: Timer {
+      identical(queue.event_of(timer), list.events.get(timer.number()))
+    })
+    and (every timer: Timer { queue.wait_of(timer) is none or list.find(timer) is not none })
+    and every at, entry in list.pending {
+      queue.wait_of(entry.timer) == entry.cycle - list.now and every before in 0..at {
+        older = list.pending[before]
+        older.timer != entry.timer
+          and queue.is_before(older.timer, entry.timer) == (older.cycle <= entry.cycle)
+          and queue.is_before(entry.timer, older.timer) == (older.cycle > entry.cycle)
+      }
+    }
+}
+
+pub fn Pair.new(start: u32) -> Pair {
+  claim identical(result.list, PlainList { now: start, events: [], pending: [] })
+
+  Pair {
+    queue: EventQueue<Event>.new(start),
+    list: proof_only(PlainList { now: start, events: [], pending: [] }),
+  }
+}
+
+pub fn Pair.add_timer(edit self, event: Event) -> Timer {
+  claim result.number() == (old @list).events.size
+
+  timer = @queue.add_timer(event)
+  @list = proof_only(PlainList { ..@list, events: @list.events + [event] })
+  timer
+}
+
+pub fn Pair.schedule_in(edit self, timer: Timer, delay: Int) fails OutOfRange {
+  proved require timer.number() < @list.events.size
+  claim fails == (delay < 0 or delay >= 1 << 31)
+  claim never panics
+
+  @queue.schedule_in(timer, delay)
+  @list = proof_only(@list.schedule(timer, @list.now + delay))
+}
+
+// `cycle` is on the list's clock, and may be up to the counter's whole range ahead.
+pub fn Pair.schedule_at(edit self, timer: Timer, cycle: Int) fails OutOfRange {
+  proved require timer.number() < @list.events.size
+  proved require 0 <= cycle - @list.now < 1 << 32
+  claim fails == (cycle - (old @list).now >= 1 << 31)
+  claim never panics
+
+  @queue.schedule_at(timer, u32.wrap(cycle))
+  @list = proof_only(@list.schedule(timer, cycle))
+}
+
+pub fn Pair.cancel(edit self, timer: Timer) -> Bool {
+  proved require timer.number() < @list.events.size
+  claim result == ((old @list).find(timer) is not none)
+  claim never panics
+
+  was_pending = @queue.cancel(timer)
+  @list = proof_only(@list.cancel(timer))
+  was_pending
+}
+
+pub fn Pair.advance(edit self, edit cycles: Int) -> Event? {
+  spec end = (old @list).now + old cycles
+
+  proved require cycles >= 0
+  claim if (old @list).due_by(end) is some(due) {
+    result is not none and identical(result, @list.events.get(due.timer.number()))
+  } else {
+    result is none
+  }
+
+  claim cycles == end - @list.now
+  claim never panics
+
+  event = @queue.advance(edit cycles)
+  @list = proof_only(@list.run_to(end))
+  event
+}
+
+pub fn Pair.cycles_until(self, timer: Timer) -> Int? {
+  proved require timer.number() < @list.events.size
+  claim never panics
+  claim if @list.find(timer) is some(at) {
+    result == @list.pending[at].cycle - @list.now
+  } else {
+    result is none
+  }
+
+  @queue.cycles_until(timer)
+}
+
+pub fn Pair.cycles_until_next(self) -> Int? {
+  claim if @list.pending.size > 0 {
+    result == @list.pending[earliest(@list.pending)].cycle - @list.now
+  } else {
+    result is none
+  }
+
+  @queue.cycles_until_next()
+}
