@@ -159,3 +159,103 @@ pub fn Pair.cycles_until_next(self) -> Int? {
 
   @queue.cycles_until_next()
 }
+
+// The harms, stated without the list or any order: an event that's early, late, lost or doubled,
+// or that fires once it's been canceled.
+
+pub type Call = add_timer(Int) | schedule(Timer, Int) | cancel(Timer) | advance(Size)
+
+// The cycles that have passed, and how many had each time that the watched event fired.
+spec data Log { elapsed: Int, firings: List<Int> }
+
+// No other timer has this event, so the event shows which one has fired.
+spec fn has_own_event(queue: EventQueue<Int>, timer: Timer, event: Int) -> Bool {
+  every other: Timer { (queue.event_of(other) == event) == (other == timer) }
+}
+
+spec fn leaves_alone(call: Call, timer: Timer, event: Int) -> Bool {
+  match call {
+    :add_timer(other) => other != event
+    :schedule(other, _) | :cancel(other) => other != timer
+    :advance(_) => true
+  }
+}
+
+// An event that was set for `delay` has fired once, on that cycle, or is still waiting for it.
+spec fn is_on_time(log: Log, delay: Int, wait: Int?) -> Bool {
+  if wait is some(left) {
+    log.firings == [] and left >= 0 and log.elapsed + left == delay
+  } else {
+    log.firings == [delay]
+  }
+}
+
+pub fn schedule_then_call(
+  edit queue: EventQueue<Int>,
+  timer: Timer,
+  event: Int,
+  delay: Int,
+  calls: [Call],
+) -> ProofOnly<Log> fails OutOfRange {
+  proved require has_own_event(queue, timer, event)
+  proved require every call in calls { leaves_alone(call, timer, event) }
+  claim if succeeds { is_on_time(result, delay, queue.wait_of(timer)) }
+
+  queue.schedule_in(timer, delay)
+  watch(edit queue, proof_only(timer), event, calls)
+}
+
+pub fn cancel_then_call(
+  edit queue: EventQueue<Int>,
+  timer: Timer,
+  event: Int,
+  calls: [Call],
+) -> ProofOnly<Log> {
+  proved require has_own_event(queue, timer, event)
+  proved require every call in calls { leaves_alone(call, timer, event) }
+  claim result.firings == []
+
+  _ = queue.cancel(timer)
+  watch(edit queue, proof_only(timer), event, calls)
+}
+
+fn watch(
+  edit queue: EventQueue<Int>,
+  timer: ProofOnly<Timer>,
+  event: Int,
+  calls: [Call],
+) -> ProofOnly<Log> {
+  spec first_wait = (old queue).wait_of(timer)
+
+  proved require has_own_event(queue, timer, event)
+  proved require every call in calls { leaves_alone(call, timer, event) }
+  claim if first_wait is some(delay) {
+    is_on_time(result, delay, queue.wait_of(timer))
+  } else {
+    result.firings == []
+  }
+
+  spec var log = Log { elapsed: 0, firings: [] }
+  for call in calls {
+    invariant has_own_event(queue, timer, event)
+    invariant if first_wait is some(delay) {
+      is_on_time(log, delay, queue.wait_of(timer))
+    } else {
+      log.firings == [] and queue.wait_of(timer) is none
+    }
+
+    match call {
+      :add_timer(other) => _ = queue.add_timer(other)
+      :schedule(other, delay) => queue.schedule_in(other, delay) catch _ {}
+      :cancel(other) => _ = queue.cancel(other)
+      :advance(cycles) => {
+        var left: Int = cycles
+        fired = queue.advance(edit left)
+        spec log.elapsed += cycles - left
+        spec log.firings += if fired == event { [log.elapsed] } else { [] }
+      }
+    }
+  }
+
+  proof_only(log)
+}
