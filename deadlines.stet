@@ -1,5 +1,8 @@
 // Keeps the deadlines in the faster heap for as long as the timers fit there, and then in the one
 // that grows.
+//
+// The functions here and in the heaps are `internal`. If they were `pub`, each program that imports
+// the package would have to prove their `proved require`s again, which takes most of a minute.
 
 import ./heap { DeadlineHeap }
 import ./order { half_range }
@@ -14,7 +17,7 @@ import ./turns {
 // out of the registers of a caller's loop.
 pub type Deadlines { small: SmallHeap, large: Box<DeadlineHeap>? }
 
-pub fn Deadlines.new() -> Deadlines {
+internal fn Deadlines.new() -> Deadlines {
   claim result.turns().size == 0 and every now: u32 { result.is_valid(now) }
   claim never panics
 
@@ -22,7 +25,7 @@ pub fn Deadlines.new() -> Deadlines {
 }
 
 // Makes room for another timer, and returns its number. Nothing else here allocates.
-pub fn Deadlines.add_timer(edit self, now: u32) -> u32 {
+internal fn Deadlines.add_timer(edit self, now: u32) -> u32 {
   proved require @is_valid(now), @turns().size < u32.max_value()
   claim @is_valid(now) and result == (old self).turns().size
   claim is_renumbering(@turns(), (old self).turns() + [none])
@@ -64,11 +67,11 @@ fn Deadlines.outgrow(edit self, now: u32) {
   self = Deadlines { small: SmallHeap(), large: Box.of(large) }
 }
 
-pub inline fn Deadlines.has(self, timer: u32) -> Bool {
+internal inline fn Deadlines.has(self, timer: u32) -> Bool {
   timer < @small.timer_count or (@large is some(large) and timer < large.timer_count())
 }
 
-pub fn Deadlines.size(self) -> Size {
+internal fn Deadlines.size(self) -> Size {
   proved require @is_sound()
   claim result == pending_count(@turns())
   claim never panics
@@ -76,7 +79,7 @@ pub fn Deadlines.size(self) -> Size {
   @large?.size() else @small.size()
 }
 
-pub fn Deadlines.deadline(self, timer: u32) -> u32? {
+internal fn Deadlines.deadline(self, timer: u32) -> u32? {
   proved require @is_sound(), timer < @turns().size
   claim result == @turns()[timer]?.deadline
   claim never panics
@@ -84,7 +87,7 @@ pub fn Deadlines.deadline(self, timer: u32) -> u32? {
   if @large is some(large) { large.deadline(timer) } else { @small.deadline(timer) }
 }
 
-pub inline fn Deadlines.first_deadline(self) -> u32? {
+internal inline fn Deadlines.first_deadline(self) -> u32? {
   proved require @is_sound()
   claim every now: u32 {
     if @is_valid(now) { is_earliest(@turns(), result, now) }
@@ -96,7 +99,7 @@ pub inline fn Deadlines.first_deadline(self) -> u32? {
 }
 
 // The first deadline, if it's at hand. When this returns one, `pop_ready` can stand in for `pop`.
-pub inline fn Deadlines.ready_deadline(self) -> u32? {
+internal inline fn Deadlines.ready_deadline(self) -> u32? {
   proved require @is_sound()
   claim result is none or result == @first_deadline()
   claim never panics
@@ -104,7 +107,7 @@ pub inline fn Deadlines.ready_deadline(self) -> u32? {
   @small.ready_deadline()
 }
 
-pub inline fn Deadlines.pop_ready(edit self) -> u32 {
+internal inline fn Deadlines.pop_ready(edit self) -> u32 {
   proved require @is_sound(), @ready_deadline() is not none
   claim @has_popped(result, old self)
   claim never panics
@@ -115,7 +118,7 @@ pub inline fn Deadlines.pop_ready(edit self) -> u32 {
 
 // Gives a timer its deadline, in place of any that it had. It goes behind the others that have the
 // same one.
-pub inline fn Deadlines.set(edit self, timer: u32, now: u32, delay: u32) {
+internal inline fn Deadlines.set(edit self, timer: u32, now: u32, delay: u32) {
   proved require @is_valid(now), timer < @turns().size, delay < half_range
   claim @is_valid(now)
   claim is_scheduling(@turns(), (old self).turns(), timer, now +% delay)
@@ -128,7 +131,7 @@ pub inline fn Deadlines.set(edit self, timer: u32, now: u32, delay: u32) {
 }
 
 // Returns false if the timer had no deadline.
-pub fn Deadlines.remove(edit self, timer: u32) -> Bool {
+internal fn Deadlines.remove(edit self, timer: u32) -> Bool {
   proved require @is_sound(), timer < @turns().size
   claim @has_made_idle(timer, old self) and result == ((old self).turns()[timer] is not none)
   claim never panics
@@ -138,7 +141,7 @@ pub fn Deadlines.remove(edit self, timer: u32) -> Bool {
 }
 
 // Removes the timer that comes first, and returns it. One has to be pending.
-pub inline fn Deadlines.pop(edit self) -> u32 {
+internal inline fn Deadlines.pop(edit self) -> u32 {
   proved require @is_sound(), pending_count(@turns()) > 0
   claim @has_popped(result, old self)
   claim never panics
@@ -173,7 +176,7 @@ pub spec fn Deadlines.has_popped(self, timer: u32, before: Deadlines) -> Bool {
   }
 }
 
-pub proof fn valid_turns(deadlines: Deadlines, now: u32) {
+internal proof fn valid_turns(deadlines: Deadlines, now: u32) {
   require deadlines.is_valid(now)
   claim deadlines.is_sound() and are_ahead_of(deadlines.turns(), now)
   claim deadlines.turns().size <= u32.max_value()
@@ -181,7 +184,7 @@ pub proof fn valid_turns(deadlines: Deadlines, now: u32) {
 }
 
 // The clock can run as far as the earliest deadline, and the heaps needn't be told.
-pub proof fn time_passes(deadlines: Deadlines, now: u32, cycles: Int) {
+internal proof fn time_passes(deadlines: Deadlines, now: u32, cycles: Int) {
   require deadlines.is_valid(now), cycles >= 0, not is_due_before(deadlines.turns(), now, cycles)
   claim deadlines.is_valid(u32.wrap(now + cycles))
 

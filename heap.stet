@@ -41,14 +41,14 @@ pub type DeadlineHeap {
   next_ticket: Int where 0 <= it <= ticket_limit = 0,
 }
 
-pub fn DeadlineHeap.new() -> DeadlineHeap {
+internal fn DeadlineHeap.new() -> DeadlineHeap {
   claim result.is_sound() and result.turns().size == 0
 
   DeadlineHeap {}
 }
 
 // Makes room for another timer, and returns its number. Nothing else here allocates.
-pub fn DeadlineHeap.add_timer(edit self) -> u32 {
+internal fn DeadlineHeap.add_timer(edit self) -> u32 {
   require @positions.size < idle
   proved require @is_sound()
   claim @is_sound()
@@ -60,11 +60,11 @@ pub fn DeadlineHeap.add_timer(edit self) -> u32 {
   timer
 }
 
-pub inline fn DeadlineHeap.timer_count(self) -> Size { @positions.size }
+internal inline fn DeadlineHeap.timer_count(self) -> Size { @positions.size }
 
-pub fn DeadlineHeap.size(self) -> Size { @used - Int(@is_root_vacant) }
+internal fn DeadlineHeap.size(self) -> Size { @used - Int(@is_root_vacant) }
 
-pub fn DeadlineHeap.deadline(self, timer: u32) -> u32? {
+internal fn DeadlineHeap.deadline(self, timer: u32) -> u32? {
   proved require @is_sound(), timer < @turns().size
   claim result == @turns()[timer]?.deadline
   claim never panics
@@ -73,7 +73,7 @@ pub fn DeadlineHeap.deadline(self, timer: u32) -> u32? {
   if at == idle { none } else { @entries[at].rank.deadline() }
 }
 
-pub fn DeadlineHeap.first_deadline(self) -> u32? {
+internal fn DeadlineHeap.first_deadline(self) -> u32? {
   proved require @is_sound()
   claim every now: u32 {
     if @is_valid(now) { is_earliest(@turns(), result, now) }
@@ -99,7 +99,7 @@ pub fn DeadlineHeap.first_deadline(self) -> u32? {
 
 // Gives a timer its deadline, in place of any that it had. It goes behind the others that have the
 // same one.
-pub fn DeadlineHeap.set(edit self, timer: u32, now: u32, delay: u32) {
+internal fn DeadlineHeap.set(edit self, timer: u32, now: u32, delay: u32) {
   proved require @is_valid(now), timer < @turns().size, delay < half_range
   claim @is_valid(now)
   claim is_scheduling(@turns(), (old self).turns(), timer, now +% delay)
@@ -140,7 +140,7 @@ inline fn DeadlineHeap.insert(edit self, entry: Entry, now: ProofOnly<u32>) {
 }
 
 // Returns false if the timer had no deadline.
-pub fn DeadlineHeap.remove(edit self, timer: u32) -> Bool {
+internal fn DeadlineHeap.remove(edit self, timer: u32) -> Bool {
   proved require @is_sound(), timer < @turns().size
   claim @is_sound()
   claim result == ((old self).turns()[timer] is not none)
@@ -161,7 +161,7 @@ pub fn DeadlineHeap.remove(edit self, timer: u32) -> Bool {
 }
 
 // Removes the timer that comes first, and returns it.
-pub fn DeadlineHeap.pop(edit self) -> u32 {
+internal fn DeadlineHeap.pop(edit self) -> u32 {
   require @size() > 0
   proved require @is_sound()
   claim @is_sound() and result < @turns().size

@@ -62,7 +62,7 @@ pub type SmallHeap {
   next_ticket: Int where 0 <= it <= ticket_limit = 0,
 }
 
-pub fn SmallHeap.new() -> SmallHeap {
+internal fn SmallHeap.new() -> SmallHeap {
   claim result.timer_count == 0 and result.is_sound()
   claim every now: u32 { result.is_valid(now) }
 
@@ -77,7 +77,7 @@ pub fn SmallHeap.new() -> SmallHeap {
 }
 
 // Returns the new timer's number.
-pub fn SmallHeap.add_timer(edit self) -> u32 {
+internal fn SmallHeap.add_timer(edit self) -> u32 {
   require @timer_count < capacity
   proved require @is_sound()
   claim @is_still_valid(old self)
@@ -88,9 +88,9 @@ pub fn SmallHeap.add_timer(edit self) -> u32 {
   u32(@timer_count - 1)
 }
 
-pub fn SmallHeap.size(self) -> Size { @pending_behind + Int(@keys[0].is_pending()) }
+internal fn SmallHeap.size(self) -> Size { @pending_behind + Int(@keys[0].is_pending()) }
 
-pub fn SmallHeap.deadline(self, timer: u32) -> u32? {
+internal fn SmallHeap.deadline(self, timer: u32) -> u32? {
   require timer < @timer_count
   claim result == @turns()[timer]?.deadline
   claim never panics
@@ -98,7 +98,7 @@ pub fn SmallHeap.deadline(self, timer: u32) -> u32? {
   @deadline_of(@keys[@find(timer)])
 }
 
-pub inline fn SmallHeap.first_deadline(self) -> u32? {
+internal inline fn SmallHeap.first_deadline(self) -> u32? {
   proved require @is_sound()
   claim every now: u32 {
     if @is_valid(now) { is_earliest(@turns(), result, now) }
@@ -116,11 +116,11 @@ pub inline fn SmallHeap.first_deadline(self) -> u32? {
 }
 
 // The first deadline, unless there's an idle key ahead of it.
-pub inline fn SmallHeap.ready_deadline(self) -> u32? { @deadline_of(@keys[0]) }
+internal inline fn SmallHeap.ready_deadline(self) -> u32? { @deadline_of(@keys[0]) }
 
 // Gives a timer its deadline, in place of any that it had. It goes behind the others that have the
 // same one. `now` mustn't have passed a pending deadline.
-pub inline fn SmallHeap.set(edit self, timer: u32, now: u32, delay: u32) {
+internal inline fn SmallHeap.set(edit self, timer: u32, now: u32, delay: u32) {
   require timer < @timer_count
   proved require @is_valid(now), delay < half_range
   claim @is_valid(now)
@@ -133,7 +133,7 @@ pub inline fn SmallHeap.set(edit self, timer: u32, now: u32, delay: u32) {
 }
 
 // Returns false if the timer had no deadline.
-pub fn SmallHeap.remove(edit self, timer: u32) -> Bool {
+internal fn SmallHeap.remove(edit self, timer: u32) -> Bool {
   require timer < @timer_count
   proved require @is_sound()
   claim @is_still_valid(old self)
@@ -156,7 +156,7 @@ pub fn SmallHeap.remove(edit self, timer: u32) -> Bool {
 }
 
 // Removes the timer that comes first, and returns it. One has to be pending.
-pub inline fn SmallHeap.pop(edit self) -> u32 {
+internal inline fn SmallHeap.pop(edit self) -> u32 {
   proved require @is_sound(), @size() > 0
   claim @is_still_valid(old self)
   claim result < @timer_count and @turns() == (old self).turns().with_item_at(result, none)

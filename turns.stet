@@ -105,14 +105,14 @@ pub spec fn is_partly_moved(all: [Turn?], left: [Turn?], moved: [Turn?], now: u3
   }
 }
 
-pub proof fn going_idle(turns: [Turn?], timer: Int, next_ticket: Int) {
+internal proof fn going_idle(turns: [Turn?], timer: Int, next_ticket: Int) {
   require 0 <= timer < turns.size, have_own_tickets(turns, next_ticket)
   claim have_own_tickets(turns.with_item_at(timer, none), next_ticket)
   claim pending_count(turns.with_item_at(timer, none))
     == pending_count(turns) - Int(turns[timer] is not none)
 }
 
-pub proof fn renumbering_keeps_waits(after: [Turn?], before: [Turn?], now: u32) {
+internal proof fn renumbering_keeps_waits(after: [Turn?], before: [Turn?], now: u32) {
   require is_renumbering(after, before)
   claim pending_count(after) == pending_count(before)
   claim are_ahead_of(after, now) == are_ahead_of(before, now)
@@ -120,7 +120,7 @@ pub proof fn renumbering_keeps_waits(after: [Turn?], before: [Turn?], now: u32) 
   prove after.map(turn => turn is not none) == before.map(turn => turn is not none)
 }
 
-pub proof fn newest_ticket_loses_ties(turns: [Turn?], timer: Int, turn: Turn) {
+internal proof fn newest_ticket_loses_ties(turns: [Turn?], timer: Int, turn: Turn) {
   require 0 <= timer < turns.size, have_own_tickets(turns, turn.ticket)
 
   after = turns.with_item_at(timer, turn)
@@ -129,7 +129,7 @@ pub proof fn newest_ticket_loses_ties(turns: [Turn?], timer: Int, turn: Turn) {
   claim pending_count(after) == pending_count(turns) + Int(turns[timer] is none)
 }
 
-pub proof fn renumbering_first_changes_nothing(
+internal proof fn renumbering_first_changes_nothing(
   after: [Turn?],
   renumbered: [Turn?],
   before: [Turn?],
@@ -140,7 +140,7 @@ pub proof fn renumbering_first_changes_nothing(
   claim is_scheduling(after, before, timer, deadline)
 }
 
-pub proof fn moving_the_first(
+internal proof fn moving_the_first(
   all: [Turn?],
   left: [Turn?],
   moved: [Turn?],
@@ -153,7 +153,12 @@ pub proof fn moving_the_first(
   claim is_partly_moved(all, left.with_item_at(timer, none), after, now)
 }
 
-pub proof fn scheduling_counts_once(after: [Turn?], before: [Turn?], timer: Int, deadline: u32) {
+internal proof fn scheduling_counts_once(
+  after: [Turn?],
+  before: [Turn?],
+  timer: Int,
+  deadline: u32,
+) {
   require is_scheduling(after, before, timer, deadline)
   claim pending_count(after) == pending_count(before) + Int(before[timer] is none)
 

@@ -192,7 +192,7 @@ proof fn head_fires_first(heap: SmallHeap, now: u32) {
   }
 }
 
-pub proof fn time_passes(heap: SmallHeap, now: u32, cycles: Int) {
+internal proof fn time_passes(heap: SmallHeap, now: u32, cycles: Int) {
   require heap.is_valid(now), cycles >= 0, not is_due_before(heap.turns(), now, cycles)
   claim heap.is_valid(u32.wrap(now + cycles))
 
