@@ -67,10 +67,6 @@ fn Deadlines.outgrow(edit self, now: u32) {
   self = Deadlines { small: SmallHeap(), large: Box.of(large) }
 }
 
-internal inline fn Deadlines.has(self, timer: u32) -> Bool {
-  timer < @small.timer_count or (@large is some(large) and timer < large.timer_count())
-}
-
 internal fn Deadlines.size(self) -> Size {
   proved require @is_sound()
   claim result == pending_count(@turns())

@@ -67,7 +67,7 @@ pub fn EventQueue.add_timer(edit self, event: Event) -> Timer {
 // Sets a timer to fire `delay` cycles from now, after any that are already due on that cycle. If it
 // was pending, its old deadline is forgotten.
 pub inline fn EventQueue.schedule_in(edit self, timer: Timer, delay: Int) fails OutOfRange {
-  require @has(timer)
+  require timer.index < @events.size
   claim fails == (delay < 0 or delay >= 1 << 31)
   claim if fails { identical(self, old self) }
   claim if succeeds { @has_scheduled(timer, delay, old self) }
@@ -89,7 +89,7 @@ pub inline fn EventQueue.schedule_in(edit self, timer: Timer, delay: Int) fails 
 // The same, for when the counter next reads `cycle`. A cycle that has just passed is almost the
 // counter's whole range ahead, so it's refused.
 pub inline fn EventQueue.schedule_at(edit self, timer: Timer, cycle: u32) fails OutOfRange {
-  require @has(timer)
+  require timer.index < @events.size
   claim fails == ((Int(cycle) - old @now).floor_mod(1 << 32) >= 1 << 31)
   claim if fails { identical(self, old self) }
   claim if succeeds {
@@ -106,7 +106,7 @@ pub inline fn EventQueue.schedule_at(edit self, timer: Timer, cycle: u32) fails 
 
 // Makes a timer idle, and returns whether it was pending.
 pub fn EventQueue.cancel(edit self, timer: Timer) -> Bool {
-  require @has(timer)
+  require timer.index < @events.size
   claim result == ((old self).cycles_until(timer) is not none)
   claim @cycles_until(timer) is none
   claim @has_made_idle(timer, old self, 0)
@@ -177,7 +177,7 @@ pub inline fn EventQueue.advance(edit self, edit cycles: Int) -> Event? {
 
 // Returns none if the timer is idle.
 pub fn EventQueue.cycles_until(self, timer: Timer) -> Int? {
-  require @has(timer)
+  require timer.index < @events.size
   claim result == @wait_of(timer)
   claim never allocates
   claim never panics
@@ -209,12 +209,6 @@ pub fn EventQueue.pending_count(self) -> Size {
   claim never panics
 
   @deadlines.size()
-}
-
-inline fn EventQueue.has(self, timer: Timer) -> Bool {
-  claim result == (timer.number() < @timer_count())
-
-  @deadlines.has(timer.index)
 }
 
 inline fn EventQueue.cycles_to(self, cycle: u32) -> u32 { cycle -% @now }

@@ -60,8 +60,6 @@ internal fn DeadlineHeap.add_timer(edit self) -> u32 {
   timer
 }
 
-internal inline fn DeadlineHeap.timer_count(self) -> Size { @positions.size }
-
 internal fn DeadlineHeap.size(self) -> Size { @used - Int(@is_root_vacant) }
 
 internal fn DeadlineHeap.deadline(self, timer: u32) -> u32? {
