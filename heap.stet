@@ -9,8 +9,7 @@ part proofs/heap
 import ./order { Rank, half_range }
 import ./turns {
   Turn, are_ahead_of, going_idle, have_own_tickets, is_earliest, is_first, is_renumbering,
-  is_scheduling, newest_ticket_loses_ties, pending_count, renumbering_first_changes_nothing,
-  renumbering_keeps_waits,
+  is_scheduling, newest_ticket_loses_ties, pending_count, renumbering_keeps_waits,
 }
 
 // The position of a timer that has no deadline. Storing a `u32?` in its place is about 5% slower.
@@ -106,13 +105,11 @@ internal fn DeadlineHeap.set(edit self, timer: u32, now: u32, delay: u32) {
 
   if @next_ticket == ticket_limit { @renumber() }
   spec turns = @turns()
-  proof renumbering_keeps_waits(turns, (old self).turns(), now)
   entry = Entry { rank: Rank(now +% delay, u32(@next_ticket)), timer }
   proof newest_ticket_loses_ties(turns, timer, turn_of(entry.rank))
   @insert(entry, proof_only(now))
   @next_ticket += 1
   proof root_is_first(self, now)
-  proof renumbering_first_changes_nothing(@turns(), turns, (old self).turns(), timer, now +% delay)
 }
 
 // Puts an entry in place of any that its timer has.
@@ -190,7 +187,6 @@ inline fn DeadlineHeap.vacate_root(edit self) -> u32 {
   @positions[timer] = idle
   @is_root_vacant = true
   proof going_idle((old self).turns(), timer, @next_ticket)
-  prove @turns() == (old self).turns().with_item_at(timer, none)
   timer
 }
 
@@ -248,7 +244,6 @@ fn DeadlineHeap.sort_and_unindex(edit self) {
   spec taken = self
   @used = count
   @entries[..count].reverse()
-  prove every at in 0..count { @entries[at] == taken.entries[count - 1 - at] }
   proof reversing_gives_a_listing(self, taken, turns, base)
 }
 
@@ -292,6 +287,8 @@ inline fn DeadlineHeap.sift_up(edit self, start: Size, entry: Entry, base: Proof
   var at = start
   while at > 0 {
     invariant @has_gap(at, entry, base), @fits_above_children(at, entry.rank)
+
+    // Moving an entry doesn't change its timer's turn.
     invariant @keeps_others(entry.timer, old self)
 
     parent = (at - 1) / 4
@@ -312,6 +309,8 @@ inline fn DeadlineHeap.sift_down(edit self, start: Size, entry: Entry, base: Pro
   var at = start
   while 4 * at + 1 < @used {
     invariant @has_gap(at, entry, base), @fits_below_parent(at, entry.rank)
+
+    // Moving an entry doesn't change its timer's turn.
     invariant @keeps_others(entry.timer, old self)
     decreases @used - at
 

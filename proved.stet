@@ -73,6 +73,27 @@ spec fn agree(queue: EventQueue<Event>, list: PlainList) -> Bool {
     }
 }
 
+proof fn scheduling_agrees(
+  queue: EventQueue<Event>,
+  before: EventQueue<Event>,
+  list: PlainList,
+  timer: Timer,
+  delay: Int,
+) {
+  require agree(before, list), queue.has_scheduled(timer, delay, before), queue.now == before.now
+  claim agree(queue, list.schedule(timer, list.now + delay))
+
+  // The other entries are still there, and still right.
+  others = list.cancel(timer)
+  prove every entry in others.pending {
+    entry.timer != timer and queue.wait_of(entry.timer) == entry.cycle - list.now
+  }
+
+  prove every other: Timer {
+    other == timer or queue.wait_of(other) is none or others.find(other) is not none
+  }
+}
+
 pub fn Pair.new(start: u32) -> Pair {
   claim identical(result.list, PlainList { now: start, events: [], pending: [] })
 
@@ -96,6 +117,7 @@ pub fn Pair.schedule_in(edit self, timer: Timer, delay: Int) fails OutOfRange {
   claim never panics
 
   @queue.schedule_in(timer, delay)
+  proof scheduling_agrees(@queue, old @queue, @list, timer, delay)
   @list = proof_only(@list.schedule(timer, @list.now + delay))
 }
 
@@ -107,6 +129,7 @@ pub fn Pair.schedule_at(edit self, timer: Timer, cycle: Int) fails OutOfRange {
   claim never panics
 
   @queue.schedule_at(timer, u32.wrap(cycle))
+  proof scheduling_agrees(@queue, old @queue, @list, timer, cycle - @list.now)
   @list = proof_only(@list.schedule(timer, cycle))
 }
 

@@ -21,8 +21,7 @@ import ./key { Key, Offset, TimerNumber, ticket_limit, timer_limit }
 import ./order { half_range }
 import ./turns {
   Turn, going_idle, have_own_tickets, is_due_before, is_earliest, is_first, is_renumbering,
-  is_scheduling, newest_ticket_loses_ties, pending_count, renumbering_first_changes_nothing,
-  renumbering_keeps_waits,
+  is_scheduling, newest_ticket_loses_ties, pending_count, renumbering_keeps_waits,
 }
 
 // A longer front suits busy devices, and a shorter one suits scattered deadlines.
@@ -208,10 +207,8 @@ fn SmallHeap.make_room_and_set(edit self, timer: TimerNumber, now: u32, delay: u
   claim never panics
 
   if @next_ticket == ticket_limit { @renumber() }
-  spec turns = @turns()
   @move_horizon(now)
   @set_offset(timer, @offset_of(now, delay), proof_only(now))
-  proof renumbering_first_changes_nothing(@turns(), turns, (old self).turns(), timer, now +% delay)
 }
 
 inline fn SmallHeap.set_offset(edit self, timer: TimerNumber, offset: Offset, now: ProofOnly<u32>) {
@@ -241,11 +238,6 @@ fn SmallHeap.renumber(edit self) {
 
   keys = @keys
   for at, key in keys {
-    invariant every i in 0..capacity {
-      @keys[i] == if i < at { renumbered(keys, keys[i]) } else { keys[i] }
-    }
-
-    proof count_is_a_ticket(keys, at)
     if key.is_pending() {
       @keys[at] = Key(key.offset(), count_before(keys, key), key.timer())
     }

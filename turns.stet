@@ -105,6 +105,8 @@ pub spec fn is_partly_moved(all: [Turn?], left: [Turn?], moved: [Turn?], now: u3
   }
 }
 
+// Lemmas
+
 internal proof fn going_idle(turns: [Turn?], timer: Int, next_ticket: Int) {
   require 0 <= timer < turns.size, have_own_tickets(turns, next_ticket)
   claim have_own_tickets(turns.with_item_at(timer, none), next_ticket)
@@ -116,8 +118,6 @@ internal proof fn renumbering_keeps_waits(after: [Turn?], before: [Turn?], now: 
   require is_renumbering(after, before)
   claim pending_count(after) == pending_count(before)
   claim are_ahead_of(after, now) == are_ahead_of(before, now)
-
-  prove after.map(turn => turn is not none) == before.map(turn => turn is not none)
 }
 
 internal proof fn newest_ticket_loses_ties(turns: [Turn?], timer: Int, turn: Turn) {
@@ -127,17 +127,6 @@ internal proof fn newest_ticket_loses_ties(turns: [Turn?], timer: Int, turn: Tur
   claim is_scheduling(after, turns, timer, turn.deadline)
   claim have_own_tickets(after, turn.ticket + 1)
   claim pending_count(after) == pending_count(turns) + Int(turns[timer] is none)
-}
-
-internal proof fn renumbering_first_changes_nothing(
-  after: [Turn?],
-  renumbered: [Turn?],
-  before: [Turn?],
-  timer: Int,
-  deadline: u32,
-) {
-  require is_renumbering(renumbered, before), is_scheduling(after, renumbered, timer, deadline)
-  claim is_scheduling(after, before, timer, deadline)
 }
 
 internal proof fn moving_the_first(
@@ -161,7 +150,4 @@ internal proof fn scheduling_counts_once(
 ) {
   require is_scheduling(after, before, timer, deadline)
   claim pending_count(after) == pending_count(before) + Int(before[timer] is none)
-
-  prove after.map(turn => turn is not none)
-    == before.with_item_at(timer, after[timer]).map(turn => turn is not none)
 }

@@ -119,9 +119,6 @@ proof fn root_fires_first(heap: DeadlineHeap, now: u32) {
   }
 
   root_is_first(heap, now)
-  prove every at in 1..heap.used {
-    turn_of(heap.entries[0].rank).is_before(turn_of(heap.entries[at].rank), now)
-  }
 }
 
 // The earliest entry is the root, or if that's vacant, the earliest of its children.
@@ -216,11 +213,6 @@ proof fn reversing_gives_a_listing(
   require heap.has_sizes(), not heap.is_root_vacant, heap.positions == taken.positions
   require every at in 0..heap.used { heap.entries[at] == taken.entries[heap.used - 1 - at] }
   claim heap.is_listing_of(turns, base)
-
-  prove every at in 0..heap.used { taken.entries[at] == heap.entries[heap.used - 1 - at] }
-  prove every timer in 0..turns.size {
-    heap.positions[timer] == idle and taken.turns()[timer] is none
-  }
 }
 
 // The first `done` entries of `sorted` have been indexed, and given their positions as tickets.

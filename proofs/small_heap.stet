@@ -140,7 +140,6 @@ proof fn going_idle_keeps_it_valid(heap: SmallHeap, before: SmallHeap, timer: Ti
   claim heap.is_still_valid(before) and heap.turns() == before.turns().with_item_at(timer, none)
 
   taking_a_key_sets_a_turn(heap, before, Key.idle(timer))
-  going_idle(before.turns(), timer, before.next_ticket)
 }
 
 proof fn size_counts_the_first_two(heap: SmallHeap, timer: TimerNumber) {
@@ -172,6 +171,7 @@ proof fn head_is_least(heap: SmallHeap) {
   require heap.is_arranged()
   claim every at in 0..capacity { is_no_later(heap.head(), heap.keys[at]) }
 
+  // It goes down a level at a time, from each parent to its children.
   prove every at in 0..front_size { is_no_later(heap.head(), heap.keys[at]) }
   prove every at in upper..middle { is_no_later(heap.head(), heap.keys[at]) }
   prove every at in middle..leaves { is_no_later(heap.head(), heap.keys[at]) }
@@ -184,23 +184,11 @@ proof fn head_fires_first(heap: SmallHeap, now: u32) {
 
   head_is_least(heap)
   prove heap.key_of(heap.head().timer()) == heap.head()
-  prove every timer in 0..capacity { is_no_later(heap.head(), heap.key_of(timer)) }
-  prove every timer in 0..heap.timer_count {
-    if heap.turns()[timer] is some(turn) {
-      turn.wait(now) == heap.key_of(timer).offset() + Int(heap.horizon -% now)
-    }
-  }
 }
 
 internal proof fn time_passes(heap: SmallHeap, now: u32, cycles: Int) {
   require heap.is_valid(now), cycles >= 0, not is_due_before(heap.turns(), now, cycles)
   claim heap.is_valid(u32.wrap(now + cycles))
-
-  prove every timer in 0..heap.timer_count {
-    if heap.turns()[timer] is some(turn) {
-      turn.wait(now) == heap.key_of(timer).offset() + Int(heap.horizon -% now)
-    }
-  }
 }
 
 // The rare steps that rewrite every pending key
