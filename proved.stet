@@ -236,7 +236,7 @@ pub fn cancel_then_call(
 ) -> ProofOnly<Log> {
   proved require has_own_event(queue, timer, event)
   proved require every call in calls { leaves_alone(call, timer, event) }
-  claim result.firings == []
+  claim result.firings == [] and queue.wait_of(timer) is none
 
   _ = queue.cancel(timer)
   watch(edit queue, proof_only(timer), event, calls)
@@ -255,7 +255,7 @@ fn watch(
   claim if first_wait is some(delay) {
     is_on_time(result, delay, queue.wait_of(timer))
   } else {
-    result.firings == []
+    result.firings == [] and queue.wait_of(timer) is none
   }
 
   spec var log = Log { elapsed: 0, firings: [] }
