@@ -77,34 +77,50 @@ To time those and some other loads, run `stet build bench/main.stet -o tmp/bench
   events about once in four billion schedulings.
 
 ## What's proved
-- In the large heap, comparing two events gives the same answer as a clock that never wraps, with a
-  tie going to the lower scheduling number, whenever their deadlines are less than half the range
-  apart.
-- The small heap holds each deadline as its difference from a later cycle. If two differences are
-  right, comparing them gives that same answer, and an idle timer comes after both. That they're
-  kept right as the counter wraps is only tested.
-- A deadline is refused exactly when it's in the past or at least half the range ahead, and a
-  refusal changes nothing.
-- Scheduling and canceling don't move the clock. `advance` moves it by exactly the cycles that it
-  spends. It stops with an event exactly where `cycles_until_next()` said, if that's in reach, and
-  otherwise spends them all. That this is the earliest deadline is only tested.
+These hold for any sequence of calls, with any number of timers, however often the counter wraps.
+They cover both heaps, the move from one to the other, and the rare passes over a whole heap.
+- **The queue gives the same answers as a plain list with an unbounded clock,** which is kept in the
+  order of scheduling and scanned from the start. So events fire in the order of their deadlines,
+  a tie goes to the one that was scheduled first, and a rescheduled one counts as new.
+- **An event that you schedule fires once, on exactly its cycle.** Until then it's pending and the
+  clock doesn't pass it, whatever you do with other timers. One that you cancel doesn't fire until
+  you schedule it again.
+- A deadline is refused exactly when it isn't 0 to 2^31 - 1 cycles ahead, and a refusal changes
+  nothing. `schedule_at` takes its cycle to be the next time that the counter reads it, so one in
+  the past is refused if it's up to 2^31 cycles back. An older one looks like a future one.
+- Scheduling, canceling, firing or adding a timer leaves the other timers' events, deadlines and
+  order alone. Only `advance` moves the clock, by exactly the cycles that it spends.
+- `cycles_until`, `cycles_until_next`, `pending_count` and the result of `cancel` are exact.
+- No call panics, apart from the three misuses below. Adding a timer, scheduling, canceling and
+  advancing always finish.
 - Scheduling, canceling, advancing and the three queries never allocate.
 
-The queue is generic, and these proofs are checked with Int as its type of event.
+The first two are in proved.stet, and the rest are on the calls in eventqueue.stet. turns.stet says
+what a heap means, and proofs/ has each heap's invariants and lemmas.
+
+### Where the proofs stop
+- The heaps never see an event, so their proofs don't depend on its type. eventqueue.stet is
+  generic, and its claims are checked with Int, and with a variant that holds a float or an array.
+  The comparison with the list uses that variant, and the law that an event fires once uses Int.
+  Stet proves the queue's claims again for your type if a claim of yours relies on them.
+- Nothing shows that a timer came from this queue. One from another queue acts as the timer here
+  that has the same number, if there is one.
+- They assume that memory doesn't run out as timers are added.
+
+## What's checked at run time
+A call panics if it's given a timer with a number that this queue hasn't reached, if `advance` is
+given a negative number of cycles, or if a queue that has 2^32 - 1 timers is given another. The
+build also keeps some guards on the heaps' indexes and sums, though those are proved never to fail.
 
 ## What's only tested
-Neither heap is proved, and nor is the move from one to the other. So it's tests that show that
-events fire on their exact cycle and in the right order, that none is lost or fired twice, and that
-a canceled one never fires.
-- tests/model.tests compares each answer with a plain list that has an unbounded clock, over
-  generated steps with many ties and wraps, and as a queue grows past 90 timers.
-  test/bench_loads.stet compares both of the loads above in full, and test/load.stet another 20
-  million firings.
+The speed, the O(log n) time and the memory are measured or reasoned, and not proved. The text of
+`OutOfRange`, the delay that it holds, and the demo's devices are only tested.
+
+The tests also run the built code, against a second plain list that's written apart from the
+proofs' one.
+- tests/model.tests compares each answer with it, over generated steps with many ties and wraps,
+  and as a queue grows past 90 timers. test/bench_loads.stet compares both of the loads above in
+  full, and test/load.stet another 20 million firings.
 - small_heap.tests compares the two heaps with each other.
-- Each heap's shape, its index, and that the clock hasn't passed a deadline are checked after a
-  sample of the tests' calls.
 - test/tickets.stet has a tie keep its order through more than 2^32 reschedulings in a large queue,
   and 2^28 in a small one.
-
-Indexes and sums inside the heaps are checked at run time, unless the compiler proves them safe. So
-is that `advance` isn't given a negative number of cycles, which panics.
