@@ -87,7 +87,7 @@ They cover both heaps, the move from one to the other, and the rare passes over 
   you schedule it again.
 - A deadline is refused exactly when it isn't 0 to 2^31 - 1 cycles ahead, and a refusal changes
   nothing. `schedule_at` takes its cycle to be the next time that the counter reads it, so one in
-  the past is refused if it's up to 2^31 cycles back. An older one looks like a future one.
+  the past is refused if it's up to 2^31 cycles back. An older one may pass as a future one.
 - Scheduling, canceling, firing or adding a timer leaves the other timers' events, deadlines and
   order alone. Only `advance` moves the clock, by exactly the cycles that it spends.
 - `cycles_until`, `cycles_until_next`, `pending_count` and the result of `cancel` are exact.
