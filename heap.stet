@@ -107,8 +107,8 @@ internal fn DeadlineHeap.set(edit self, timer: u32, now: u32, delay: u32) {
   spec turns = @turns()
   entry = Entry { rank: Rank(now +% delay, u32(@next_ticket)), timer }
   proof newest_ticket_loses_ties(turns, timer, turn_of(entry.rank))
-  @insert(entry, proof_only(now))
   @next_ticket += 1
+  @insert(entry, proof_only(now))
   proof root_is_first(self, now)
 }
 
