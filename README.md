@@ -100,9 +100,10 @@ what a heap means, and proofs/ has each heap's invariants and lemmas.
 
 ### Where the proofs stop
 - The heaps never see an event, so their proofs don't depend on its type. eventqueue.stet is
-  generic, and its claims are checked with Int, and with a variant that holds a float or an array.
-  The comparison with the list uses that variant, and the law that an event fires once uses Int.
-  Stet proves the queue's claims again for your type if a claim of yours relies on them.
+  generic. All its claims are checked with a variant that holds a float or an array, and those on
+  the calls that change a queue are checked with Int too. The comparison with the list uses that
+  variant, and the law that an event fires once uses Int. Stet proves the queue's claims again for
+  your type if a claim of yours relies on them.
 - Nothing shows that a timer came from this queue. One from another queue acts as the timer here
   that has the same number, if there is one.
 - They assume that memory doesn't run out as timers are added.

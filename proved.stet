@@ -183,10 +183,21 @@ pub fn Pair.cycles_until_next(self) -> Int? {
   @queue.cycles_until_next()
 }
 
+pub fn Pair.pending_count(self) -> Size {
+  claim result == @list.pending.size
+
+  @queue.pending_count()
+}
+
 // The harms, stated without the list or any order: an event that's early, late, lost or doubled,
 // or that fires once it's been canceled.
 
-pub type Call = add_timer(Int) | schedule(Timer, Int) | cancel(Timer) | advance(Size)
+pub type Call =
+  | add_timer(Int)
+  | schedule_in(Timer, Int)
+  | schedule_at(Timer, u32)
+  | cancel(Timer)
+  | advance(Size)
 
 // The cycles that have passed, and how many had each time that the watched event fired.
 spec data Log { elapsed: Int, firings: List<Int> }
@@ -199,7 +210,7 @@ spec fn has_own_event(queue: EventQueue<Int>, timer: Timer, event: Int) -> Bool 
 spec fn leaves_alone(call: Call, timer: Timer, event: Int) -> Bool {
   match call {
     :add_timer(other) => other != event
-    :schedule(other, _) | :cancel(other) => other != timer
+    :schedule_in(other, _) | :schedule_at(other, _) | :cancel(other) => other != timer
     :advance(_) => true
   }
 }
@@ -269,7 +280,8 @@ fn watch(
 
     match call {
       :add_timer(other) => _ = queue.add_timer(other)
-      :schedule(other, delay) => queue.schedule_in(other, delay) catch _ {}
+      :schedule_in(other, delay) => queue.schedule_in(other, delay) catch _ {}
+      :schedule_at(other, cycle) => queue.schedule_at(other, cycle) catch _ {}
       :cancel(other) => _ = queue.cancel(other)
       :advance(cycles) => {
         var left: Int = cycles
