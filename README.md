@@ -110,8 +110,9 @@ what a heap means, and proofs/ has each heap's invariants and lemmas.
 
 ## What's checked at run time
 A call panics if it's given a timer with a number that this queue hasn't reached, if `advance` is
-given a negative number of cycles, or if a queue that has 2^32 - 1 timers is given another. The
-build also keeps some guards on the heaps' indexes and sums, though those are proved never to fail.
+given a negative number of cycles, or if a queue that has 2^32 - 1 timers is given another. Tests
+try the first two. The build also keeps some guards on the heaps' indexes and sums, though those are
+proved never to fail.
 
 ## What's only tested
 The speed, the O(log n) time and the memory are measured or reasoned, and not proved. The text of

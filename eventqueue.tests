@@ -1,3 +1,6 @@
+import sim
+import tasks
+
 type Device = cpu | sound | blitter
 
 data Rig { queue: EventQueue<Device>, cpu: Timer, sound: Timer, blitter: Timer }
@@ -93,4 +96,34 @@ test "a copy of a queue is a save state, with few timers or many" {
   expect rig.run(50) == "sound@20 cpu@20"
   rig.queue = saved
   expect rig.run(50) == "sound@20 cpu@20"
+}
+
+type Misuse = schedule_in | schedule_at | cancel | cycles_until
+
+// The small heap has room for timers that haven't been added, so no index would catch these.
+test "a timer that this queue hasn't reached is a panic, with few timers or many" {
+  sim.allow_panics(1)
+  var queue = EventQueue<Device>.new()
+  for _ in 0..each(0, 3, 90, 91) { _ = queue.add_timer(:cpu) }
+  var larger = copy queue
+  foreign = larger.add_timer(:sound)
+  misuse = each(Misuse.all)
+  expect tasks.isolated(() => {
+    var misused = copy queue
+    match misuse {
+      :schedule_in => misused.schedule_in(foreign, 1)
+      :schedule_at => misused.schedule_at(foreign, 1)
+      :cancel => _ = misused.cancel(foreign)
+      :cycles_until => _ = misused.cycles_until(foreign)
+    }
+  }) fails tasks.StopReport { reason: :panic, .. }
+}
+
+test "running the clock backward is a panic" {
+  sim.allow_panics(1)
+  cycles = each(-1, Int.min_value())
+  expect tasks.isolated(() => {
+    var queue = EventQueue<Device>.new(), left = cycles
+    _ = queue.advance(edit left)
+  }) fails tasks.StopReport { reason: :panic, .. }
 }
