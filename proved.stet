@@ -83,12 +83,14 @@ proof fn scheduling_agrees(
   require agree(before, list), queue.has_scheduled(timer, delay, before), queue.now == before.now
   claim agree(queue, list.schedule(timer, list.now + delay))
 
-  // The other entries are still there, and still right.
   others = list.cancel(timer)
+
+  // The other entries are still right.
   prove every entry in others.pending {
     entry.timer != timer and queue.wait_of(entry.timer) == entry.cycle - list.now
   }
 
+  // Every other pending timer is still among them.
   prove every other: Timer {
     other == timer or queue.wait_of(other) is none or others.find(other) is not none
   }

@@ -173,7 +173,11 @@ proof fn head_is_least(heap: SmallHeap) {
 
   // It goes down a level at a time, from each parent to its children.
   prove every at in 0..front_size { is_no_later(heap.head(), heap.keys[at]) }
+
+  // The upper keys' parent is the root, which is in the front.
   prove every at in upper..middle { is_no_later(heap.head(), heap.keys[at]) }
+
+  // Each middle key has an upper parent, and the leaves follow in the same way.
   prove every at in middle..leaves { is_no_later(heap.head(), heap.keys[at]) }
 }
 
