@@ -103,7 +103,7 @@ what a heap means, and proofs/ has each heap's invariants and lemmas.
   generic. All its claims are checked with a variant that holds a float or an array, and those on
   the calls that change a queue are checked with Int too. The comparison with the list uses that
   variant, and the law that an event fires once uses Int. Stet proves the queue's claims again for
-  your type if a claim of yours relies on them.
+  your type if a claim of yours relies on them, which takes most of a minute the first time.
 - Nothing shows that a timer came from this queue. One from another queue acts as the timer here
   that has the same number, if there is one.
 - They assume that memory doesn't run out as timers are added.
