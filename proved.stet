@@ -52,6 +52,9 @@ spec fn PlainList.run_to(self, end: Int) -> PlainList {
 
 // A queue, and a plain list that has been given the same calls. Each method claims that their
 // answers are the same, and this type's claim carries that on to the next call.
+//
+// A call's own `never panics` holds however much it requires, so each method here also says which
+// calls the queue has to accept.
 pub type Pair { queue: EventQueue<Event>, list: ProofOnly<PlainList> }
   claim agree(@queue, @list)
 
@@ -98,6 +101,7 @@ proof fn scheduling_agrees(
 
 pub fn Pair.new(start: u32) -> Pair {
   claim identical(result.list, PlainList { now: start, events: [], pending: [] })
+  claim never panics
 
   Pair {
     queue: EventQueue<Event>.new(start),
@@ -106,7 +110,9 @@ pub fn Pair.new(start: u32) -> Pair {
 }
 
 pub fn Pair.add_timer(edit self, event: Event) -> Timer {
+  proved require @list.events.size < (1 << 32) - 1
   claim result.number() == (old @list).events.size
+  claim never panics
 
   timer = @queue.add_timer(event)
   @list = proof_only(PlainList { ..@list, events: @list.events + [event] })
@@ -176,6 +182,7 @@ pub fn Pair.cycles_until(self, timer: Timer) -> Int? {
 }
 
 pub fn Pair.cycles_until_next(self) -> Int? {
+  claim never panics
   claim if @list.pending.size > 0 {
     result == @list.pending[earliest(@list.pending)].cycle - @list.now
   } else {
@@ -187,6 +194,7 @@ pub fn Pair.cycles_until_next(self) -> Int? {
 
 pub fn Pair.pending_count(self) -> Size {
   claim result == @list.pending.size
+  claim never panics
 
   @queue.pending_count()
 }
