@@ -85,9 +85,10 @@ They cover both heaps, the move from one to the other, and the rare passes over 
 - **An event that you schedule fires once, on exactly its cycle.** Until then it's pending and the
   clock doesn't pass it, whatever you do with other timers. One that you cancel doesn't fire until
   you schedule it again.
-- A deadline is refused exactly when it isn't 0 to 2^31 - 1 cycles ahead, and a refusal changes
-  nothing. `schedule_at` takes its cycle to be the next time that the counter reads it, so one in
-  the past is refused if it's up to 2^31 cycles back. An older one may pass as a future one.
+- A deadline is refused exactly when it isn't 0 to 2^31 - 1 cycles ahead. A refusal changes nothing,
+  and holds the delay that was asked for. `schedule_at` takes its cycle to be the next time that the
+  counter reads it, so one in the past is refused if it's up to 2^31 cycles back. An older one may
+  pass as a future one.
 - Scheduling, canceling, firing or adding a timer leaves the other timers' events, deadlines and
   order alone. Only `advance` moves the clock, by exactly the cycles that it spends.
 - `cycles_until`, `cycles_until_next`, `pending_count` and the result of `cancel` are exact.
@@ -116,7 +117,7 @@ proved never to fail.
 
 ## What's only tested
 The speed, the O(log n) time and the memory are measured or reasoned, and not proved. The text of
-`OutOfRange`, the delay that it holds, and the demo's devices are only tested.
+`OutOfRange` and the demo's devices are only tested.
 
 The tests also run the built code, against a second plain list that's written apart from the
 proofs' one.

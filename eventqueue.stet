@@ -69,6 +69,7 @@ pub fn EventQueue.add_timer(edit self, event: Event) -> Timer {
 pub inline fn EventQueue.schedule_in(edit self, timer: Timer, delay: Int) fails OutOfRange {
   require timer.index < @events.size
   claim fails == (delay < 0 or delay >= 1 << 31)
+  claim if fails OutOfRange(refusal) { refusal.delay == delay }
   claim if fails { identical(self, old self) }
   claim if succeeds { @has_scheduled(timer, delay, old self) }
   claim @now == old @now
@@ -89,13 +90,13 @@ pub inline fn EventQueue.schedule_in(edit self, timer: Timer, delay: Int) fails 
 // The same, for when the counter next reads `cycle`. A cycle that has just passed is almost the
 // counter's whole range ahead, so it's refused.
 pub inline fn EventQueue.schedule_at(edit self, timer: Timer, cycle: u32) fails OutOfRange {
-  require timer.index < @events.size
-  claim fails == ((Int(cycle) - old @now).floor_mod(1 << 32) >= 1 << 31)
-  claim if fails { identical(self, old self) }
-  claim if succeeds {
-    @has_scheduled(timer, (Int(cycle) - @now).floor_mod(1 << 32), old self)
-  }
+  spec delay = (Int(cycle) - old @now).floor_mod(1 << 32)
 
+  require timer.index < @events.size
+  claim fails == (delay >= 1 << 31)
+  claim if fails OutOfRange(refusal) { refusal.delay == delay }
+  claim if fails { identical(self, old self) }
+  claim if succeeds { @has_scheduled(timer, delay, old self) }
   claim @now == old @now
   claim never allocates
   claim never panics
