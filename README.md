@@ -124,6 +124,7 @@ proofs' one.
 - tests/model.tests compares each answer with it, over generated steps with many ties and wraps,
   and as a queue grows past 90 timers. test/bench_loads.stet compares both of the loads above in
   full, and test/load.stet another 20 million firings.
+- test/many_timers.stet compares a million timers' firings with a stable sort.
 - small_heap.tests compares the two heaps with each other.
 - test/tickets.stet has a tie keep its order through more than 2^32 reschedulings in a large queue,
   and 2^28 in a small one.
