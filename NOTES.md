@@ -4,7 +4,9 @@
 - **How wide is the cycle counter?** SPEC.md doesn't say. It's 32 bits here, so a deadline can be up
   to 2^31 - 1 cycles ahead.
 - **What about a deadline that has already passed?** On a counter that wraps, it can't be told from
-  one that's more than half the range ahead, so it's refused too. It isn't fired late.
+  one that's ahead. Up to 2^31 cycles back, it reads as too far ahead, so it's refused and isn't
+  fired late. An older one can read as a near one, and then `schedule_at` accepts it, as it does a
+  cycle that's a whole range or more ahead. Refusing those would take a 64-bit cycle from the caller.
 
 ## Rules that must always hold
 1. An event fires on exactly the cycle that I set, and the clock never runs past one that's pending.

@@ -82,6 +82,14 @@ test "the furthest deadline is accepted, and comes after one that's due now" {
   expect rig.run(Int.max_value()) == "sound@0 cpu@2147483647 blitter@2147483647"
 }
 
+test "a past cycle is refused up to half the range back, and then reads as a future one" {
+  var rig = new_rig()
+  half_back = rig.queue.now -% 0x8000_0000
+  expect rig.queue.schedule_at(rig.cpu, half_back) fails OutOfRange { delay: 0x8000_0000 }
+  rig.queue.schedule_at(rig.cpu, half_back -% 1)
+  expect rig.run(1 << 32) == "cpu@2147483647"
+}
+
 test "a queue with no timers still keeps time" {
   var queue = EventQueue<Device>.new(), left = (5 << 32) + 7
   expect queue.advance(edit left) is none
