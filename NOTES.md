@@ -7,6 +7,11 @@
   one that's ahead. Up to 2^31 cycles back, it reads as too far ahead, so it's refused and isn't
   fired late. An older one can read as a near one, and then `schedule_at` accepts it, as it does a
   cycle that's a whole range or more ahead. Refusing those would take a 64-bit cycle from the caller.
+- **Will a program have more than one queue?** SPEC.md describes one, so a timer is only a number.
+  Given to another queue, it can silently move or cancel that queue's event. So can one that was
+  added after a save state, once that's restored and gains a timer. To catch the first, `new` could
+  take an id that each timer carries, at the cost of a comparison in each call. The second would
+  need an id for each timer.
 
 ## Rules that must always hold
 1. An event fires on exactly the cycle that I set, and the clock never runs past one that's pending.

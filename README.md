@@ -48,8 +48,9 @@ scheduled first.
   `OutOfRange`, and the timer keeps any deadline that it had.
 - A timer has one deadline at most, and is idle again once it fires. Add one for each event that
   can be pending at the same time.
-- Use a timer only with the queue that made it, or with a copy, which serves as a save state in
-  memory. In another queue it would name a different timer, or panic.
+- Use a timer only with the queue that made it, or with a later copy, which serves as a save state
+  in memory. In another queue, or a copy from before the timer was added, it would name a different
+  timer, or panic. So add all your timers before you save. Making a copy allocates.
 
 demo/ has a processor, a sound chip and a blitter that share a queue across a wrap. Build it with
 `stet build demo/main.stet -o tmp/demo`, and run `tmp/demo` to see each event and the final screen.

@@ -13,7 +13,7 @@ import ./turns { Turn }
 pub const max_delay = half_range - 1
 
 // A timer is either idle or pending with one deadline. Nothing ties it to the queue that made it,
-// so use it only with that queue or a copy of it.
+// so use it only with that queue, or a copy that was made after the timer was added.
 pub type Timer { index: u32 }
 
 Timer is Equal
