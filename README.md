@@ -108,6 +108,9 @@ what a heap means, and proofs/ has each heap's invariants and lemmas.
   your type if a claim of yours relies on them, which takes most of a minute the first time.
 - Nothing shows that a timer came from this queue. One from another queue acts as the timer here
   that has the same number, if there is one.
+- To prove that your own calls don't panic, put `claim never panics` on the function that makes
+  them. Stet doesn't use the queue's claims for an importer's `must not panic` or `must only panic
+  explicitly`, so under those lines it rejects even a correct call.
 - They assume that memory doesn't run out as timers are added.
 
 ## What's checked at run time
