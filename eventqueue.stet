@@ -7,6 +7,7 @@ pub module
 
 import ./deadlines { Deadlines }
 import ./order { half_range }
+import ./save_state
 import ./turns { Turn }
 
 // The furthest ahead that a deadline can be, which is just under half the counter's range.
@@ -24,6 +25,15 @@ pub data OutOfRange { delay: Int }
 OutOfRange is Shown {
   fn text(self) -> Text {
     "a deadline has to be 0 to {max_delay} cycles ahead, not {@delay}"
+  }
+}
+
+// A save was refused, since a state of this size doesn't fit in the buffer at this offset.
+pub data NoRoom { size: Int, offset: Int }
+
+NoRoom is Shown {
+  fn text(self) -> Text {
+    "a save state of {@size} bytes doesn't fit in the buffer at offset {@offset}"
   }
 }
 
@@ -210,6 +220,24 @@ pub fn EventQueue.pending_count(self) -> Size {
   claim never panics
 
   @deadlines.size()
+}
+
+// How many bytes `save` writes. It only changes when a timer is added.
+pub fn EventQueue.save_size(self) -> Size {
+  claim never allocates
+
+  save_state.size_for(u32(@events.size))
+}
+
+// Writes the counter, the deadlines and their order at `offset`, and returns the offset just after
+// them. It rearranges the heap, which is why it edits the queue, but no answer changes.
+pub fn EventQueue.save(edit self, edit buffer: [u8], offset: Int) -> Int fails NoRoom {
+  claim never allocates
+
+  size = @save_size()
+  if not 0 <= offset <= buffer.size - size { fail NoRoom { size, offset } }
+  save_state.save(edit @deadlines, @now, u32(@events.size), edit buffer[offset..])
+  offset + size
 }
 
 inline fn EventQueue.cycles_to(self, cycle: u32) -> u32 { cycle -% @now }
