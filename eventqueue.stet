@@ -1,7 +1,8 @@
 // Keeps an emulator's events in exact order, on a 32-bit cycle counter that can safely wrap.
 //
 // At setup, add a timer for each thing that can happen. After that, scheduling, canceling and
-// firing take O(log n) time and allocate nothing.
+// firing take O(log n) time and allocate nothing. The queue can also be saved as bytes and loaded
+// again, without allocating.
 
 pub module
 
@@ -13,8 +14,8 @@ import ./turns { Turn }
 // The furthest ahead that a deadline can be, which is just under half the counter's range.
 pub const max_delay = half_range - 1
 
-// A timer is either idle or pending with one deadline. Nothing ties it to the queue that made it,
-// so use it only with that queue, or a copy that was made after the timer was added.
+// A timer is either idle or pending with one deadline. It's a plain number, tied to no queue, so in
+// any queue it names the timer that was added in the same position.
 pub type Timer { index: u32 }
 
 Timer is Equal
@@ -37,6 +38,9 @@ NoRoom is Shown {
   }
 }
 
+// Why a load was refused: not_a_save_state, cut_short, too_many_timers or damaged.
+pub type LoadError = save_state.LoadError
+
 // Event is the caller's own type, which says what has happened. It's Plain so that handing one out
 // can't allocate.
 pub type EventQueue<Event: Plain> {
@@ -45,6 +49,8 @@ pub type EventQueue<Event: Plain> {
   pub readonly now: u32,
   events: List<Event>,
   deadlines: Deadlines,
+  // Room for `load` to find a timer that's listed twice, without allocating or touching the heap.
+  seen: List<Bool>,
 }
   claim @deadlines.is_valid(@now) and @deadlines.turns().size == @events.size
 
@@ -53,7 +59,7 @@ pub fn EventQueue.new(start: u32 = 0) -> EventQueue<Event> {
   claim result.timer_count() == 0
   claim never panics
 
-  EventQueue { now: start, events: [], deadlines: Deadlines() }
+  EventQueue { now: start, events: [], deadlines: Deadlines(), seen: [] }
 }
 
 // Adds an idle timer, which gives `event` each time that it fires. This is the only call that
@@ -69,6 +75,7 @@ pub fn EventQueue.add_timer(edit self, event: Event) -> Timer {
   claim terminates
 
   @events.push(event)
+  @seen.push(false)
   timer = Timer { index: @deadlines.add_timer(@now) }
   proof turns.renumbering_keeps_waits(@deadlines.turns(), (old @deadlines).turns() + [none], @now)
   timer
@@ -237,6 +244,18 @@ pub fn EventQueue.save(edit self, edit buffer: [u8], offset: Int) -> Int fails N
   size = @save_size()
   if not 0 <= offset <= buffer.size - size { fail NoRoom { size, offset } }
   save_state.save(edit @deadlines, @now, u32(@events.size), edit buffer[offset..])
+  offset + size
+}
+
+// Replaces the counter, the deadlines and their order with those that were saved at `offset`, and
+// returns the offset just after them. Timers are matched by number and keep their events, and any
+// that the state doesn't have become idle. The buffer can hold anything.
+pub fn EventQueue.load(edit self, buffer: [u8], offset: Int) -> Int fails LoadError {
+  claim never allocates
+
+  state = buffer.slice(offset, buffer.size) else fail :not_a_save_state
+  size = save_state.check(state, edit @seen)
+  @now = save_state.load(edit @deadlines, u32(@events.size), state)
   offset + size
 }
 

@@ -1,7 +1,7 @@
 // Saving and loading, as a caller sees them.
 
 import codec
-import eventqueue { EventQueue, NoRoom, Timer }
+import eventqueue { EventQueue, LoadError, NoRoom, Timer }
 
 // A timer's event is its number.
 type Rig { queue: EventQueue<Int>, timers: List<Timer> }
@@ -92,3 +92,136 @@ test "a save that doesn't fit is refused, and changes nothing" {
 
 expect "{NoRoom { size: 40, offset: 11 }}"
   == "a save state of 40 bytes doesn't fit in the buffer at offset 11"
+
+test "loading replaces the counter and the deadlines, and later events go behind a loaded tie" {
+  var rig = Rig(500, each(3, 90, 91))
+  rig.schedule([1], 1)
+  expect rig.queue.load(sample(), 0) == 40 and rig.queue.now == 4_294_967_290
+  expect rig.run(100) == "2@4 0@4" and rig.queue.now == 94
+  expect rig.queue.load(sample(), 0) == 40
+  rig.schedule([1], 10)
+  expect rig.run(100) == "2@4 0@4 1@4"
+}
+
+test "a state from the middle of a tie has just the rest of it" {
+  var saver = Rig(0, 3), loader = Rig(0, 3), left = 100
+  _ = saver.queue.load(sample(), 0)
+  expect saver.queue.advance(edit left) == 2
+  bytes = saver.saved()
+  expect bytes == state_of([4, 3, 1, 0, 0, 0, 0, 0, 0])
+  expect saver.run(left) == "0@4"
+  _ = loader.queue.load(bytes, 0)
+  expect loader.run(0) == "0@4" and loader.queue.pending_count() == 0
+}
+
+test "each timer keeps its own event" {
+  var queue = EventQueue<Char>.new(), left = 10
+  for event in "abc".chars { _ = queue.add_timer(event) }
+  _ = queue.load(sample(), 0)
+  expect queue.advance(edit left) == 'c' and queue.advance(edit left) == 'a'
+}
+
+test "a state can be loaded from the middle of a buffer" {
+  var saver = sample_rig(), loader = Rig(0, 3), buffer = [u8(0xff); 50]
+  expect saver.queue.save(edit buffer, 5) == 45
+  expect loader.queue.load(buffer, 5) == 45 and loader.saved() == sample()
+}
+
+test "a state with fewer timers leaves the rest idle, and one with more is refused" {
+  var large = Rig(0, 200), small = Rig(0, 3)
+  large.schedule(List.filled_by(200, number => number), 3)
+  expect large.queue.load(sample(), 0) == 40 and large.queue.pending_count() == 2
+  bytes = large.saved()
+  expect bytes.size == 1616
+  expect large.run(1 << 32) == "2@4 0@4"
+  expect small.queue.load(bytes, 0) fails :too_many_timers
+  expect small.queue.load(bytes[..1615], 0) fails :cut_short
+}
+
+test "a state with no timers sets the clock, and leaves every timer idle" {
+  var rig = Rig(500, each(0, 3, 91))
+  rig.schedule(List.filled_by(rig.timers.size, number => number), 3)
+  expect rig.queue.load(state_of([7, 0, 0]), 0) == 16
+  expect rig.queue.now == 7 and rig.run(1 << 32) == ""
+}
+
+// The sample, with the 32-bit number at one offset replaced.
+fn sample_with(at: Int, number: u32) -> List<u8> {
+  var bytes = sample()
+  bytes.store_le32(at, number)
+  bytes
+}
+
+// Also expects that the refusal changes nothing, and doesn't spoil the next load.
+fn refusal_of(buffer: [u8], offset: Int = 0) -> LoadError? {
+  var rig = Rig(0, 4)
+  rig.schedule([3, 1], 20)
+  before = rig.saved()
+  _ = rig.queue.load(buffer, offset) catch LoadError(reason) {
+    expect rig.saved() == before and rig.run(20) == "3@20 1@20"
+    expect rig.queue.load(sample(), 0) == 40
+    return reason
+  }
+
+  none
+}
+
+test "bytes without EVQ1 at the offset aren't a save state" {
+  expect refusal_of(sample()[..each(0..4)]) == :not_a_save_state
+  var changed = sample()
+  changed[each(0..4)] ^= 1
+  expect refusal_of(changed) == :not_a_save_state
+}
+
+test "an offset that's wrong or outside the buffer has no save state" {
+  offset = each(-1, 1, 40, 41, Int.min_value(), Int.max_value())
+  expect refusal_of(sample(), offset) == :not_a_save_state
+}
+
+test "a state without all its bytes is cut short" {
+  size = each(4..40)
+  expect refusal_of(sample()[..size]) == :cut_short
+  expect refusal_of(concat([[u8(0); 50], sample()[..size]]), 50) == :cut_short
+}
+
+test "a huge number of timers is cut short, even if its size would wrap in 32 bits" {
+  expect refusal_of(sample_with(8, each(u32(4_294_967_295), 1 << 29))) == :cut_short
+}
+
+test "too many timers is reported ahead of damage" {
+  expect refusal_of(state_of([0, 5, 6, 9, 9, 9, 9, 9, 9, 9, 9, 9, 9])) == :too_many_timers
+}
+
+test "a state that no queue could have saved is damaged" {
+  // The number pending. With 1, the second entry is padding, and with 3, the padding is an entry.
+  expect refusal_of(sample_with(12, each(u32(1), 3, 4, 4_294_967_295))) == :damaged
+
+  // The second entry's timer. The queue has a timer 3, but the state doesn't.
+  expect refusal_of(sample_with(24, each(u32(2), 3, 4_294_967_295))) == :damaged
+
+  // The second entry's wait.
+  expect refusal_of(sample_with(28, each(u32(9), 2_147_483_648))) == :damaged
+}
+
+test "a state with any padding that isn't zero is damaged" {
+  var bytes = sample()
+  bytes[each(32..40)] = 1
+  expect refusal_of(bytes) == :damaged
+}
+
+test "a timer that's listed twice is found with another in between" {
+  expect refusal_of(state_of([0, 3, 3, 1, 5, 2, 6, 1, 7])) == :damaged
+}
+
+test "the longest wait loads" {
+  var rig = Rig(0, each(4, 91))
+  expect rig.queue.load(sample_with(28, 2_147_483_647), 0) == 40
+  expect rig.run(1 << 32) == "2@4 0@2147483641"
+}
+
+expect LoadError.all.map(reason => "{reason}") == [
+  "there's no save state at that offset",
+  "the save state is cut short",
+  "the save state has more timers than this queue",
+  "the save state is damaged",
+]
