@@ -1,19 +1,24 @@
 // Gives the same steps to a queue and to the plain list, and compares all that a caller can see.
 
-import eventqueue { EventQueue, Timer }
+import eventqueue { EventQueue, LoadError, Timer }
 import random
 import ../test/model/plain_list { PlainList }
 
-// Each `pick` chooses among the timers that there are.
+// Each `pick` chooses among the timers that there are, or for `rewind`, among the saved states.
 type Step =
   | add_timer
   | schedule_in(pick: u8, delay: Int)
   | schedule_at(pick: u8, ahead: u32)
   | cancel(pick: u8)
   | advance(Size)
+  | save
+  | rewind(pick: u8)
 
 // A timer's event is its position in `timers`.
-type Pair { queue: EventQueue<Int>, timers: List<Timer>, model: PlainList }
+type Pair { queue: EventQueue<Int>, timers: List<Timer>, model: PlainList, saves: List<Save> = [] }
+
+// The model is rewound by a copy, so that doesn't depend on its reading the bytes.
+data Save { bytes: List<u8>, model: PlainList }
 
 fn Pair.new(start: u32, timer_count: Int) -> Pair {
   var pair = Pair { queue: EventQueue<Int>.new(start), timers: [], model: PlainList(start) }
@@ -22,6 +27,13 @@ fn Pair.new(start: u32, timer_count: Int) -> Pair {
 }
 
 fn Pair.add_timer(edit self) { @timers.push(@queue.add_timer(@timers.size)) }
+
+fn Pair.save(edit self) -> List<u8> {
+  var bytes = List.filled(@queue.save_size(), u8(0xff))
+  expect @queue.save(edit bytes, 0) == bytes.size
+  expect bytes == @model.save(@timers.size)
+  bytes
+}
 
 fn Pair.apply(edit self, step: Step) {
   match step {
@@ -58,6 +70,15 @@ fn Pair.apply(edit self, step: Step) {
       var left: Int = cycles
       expect @queue.advance(edit left) == @model.fire_by(end)
       expect end - left == @model.now
+    }
+    :save => {
+      bytes = @save()
+      @saves.push(Save { bytes, model: @model })
+    }
+    :rewind(pick) => if not @saves.is_empty() {
+      save = @saves[Int(pick) % @saves.size]
+      expect @queue.load(save.bytes, 0) == save.bytes.size
+      @model = save.model
     }
   }
 
@@ -117,4 +138,65 @@ test "timers can be added while others are pending, tied or have just fired" (se
   }
 
   pair.finish()
+}
+
+// Timers are added on the way, so a state from the small heap is often loaded into the large one.
+test "long runs with saves and rewinds agree with the plain list" (seed: u64) {
+  var rng = random.new(seed)
+  grid = [1, 1000, 1 << 28][rng.below(3)]
+  var pair = Pair(0 -% u32(rng.below(8 * grid)), rng.between(1, 120))
+  for _ in 0..600 {
+    pick = u8.wrap(rng.next())
+    span = max(rng.below(9) * grid - Int(rng.chance(0.2)), 0)
+    pair.apply(match rng.below(40) {
+      0..=24 => :schedule_in(pick, span)
+      25..=27 => :cancel(pick)
+      28..=34 => :advance(span)
+      35..=36 => :add_timer
+      37..=38 => :save
+      else => :rewind(pick)
+    })
+  }
+
+  pair.finish()
+}
+
+fn random_pair(edit rng: random.Rng, timer_count: Int) -> Pair {
+  grid = [1, 1 << 28][rng.below(2)]
+  var pair = Pair(u32.wrap(rng.next()), timer_count)
+  for _ in 0..rng.below(3 * timer_count) {
+    pair.apply(:schedule_in(u8.wrap(rng.next()), rng.below(8) * grid))
+  }
+
+  pair.apply(:advance(grid))
+  pair
+}
+
+// Random bytes would never get past EVQ1, so this changes a few numbers of a real state.
+test "another queue's state, changed or not, loads or is refused as the plain list says" (
+  seed: u64,
+) {
+  var rng = random.new(seed)
+  timer_count = [1, 2, 4, 8, 89, 90][rng.below(6)]
+  var saver = random_pair(edit rng, timer_count)
+  var loader = random_pair(edit rng, max(timer_count + rng.between(-1, 3), 1))
+  for _ in 0..10 {
+    var state = saver.save()
+    for _ in 0..rng.below(3) {
+      at = 4 * rng.below(state.size / 4)
+      was = state.load_le32(at)
+      other = state.load_le32(4 * rng.below(state.size / 4))
+      state.store_le32(at, [was +% 1, was -% 1, was ^ (1 << 31), 0, other][rng.below(5)])
+    }
+
+    offset = rng.below(4)
+    var buffer = concat([List.filled(offset, u8(9)), state, [u8(9); 8]])
+    if rng.chance(0.1) { buffer.truncate(rng.below(buffer.size)) }
+    answer = "{loader.queue.load(buffer, offset)}" catch LoadError(reason) { copy reason.name }
+    expect answer == loader.model.load(loader.timers.size, buffer, offset)
+    _ = loader.save()
+    loader.apply(:schedule_in(u8.wrap(rng.next()), rng.below(8)))
+  }
+
+  loader.finish()
 }

@@ -51,3 +51,37 @@ pub fn PlainList.cycles_until(self, event: Int) -> Int? {
 pub fn PlainList.cycles_until_next(self) -> Int? { Int(@pending[try @earliest()].cycle - @now) }
 
 pub fn PlainList.pending_count(self) -> Int { @pending.size }
+
+// The bytes that a queue with this many timers should save, if each event is its timer's number.
+pub fn PlainList.save(self, timer_count: Int) -> List<u8> {
+  var bytes = copy "EVQ1".bytes
+  for number in [u32.wrap(@now), u32(timer_count), u32(@pending.size)] { bytes.put_le32(number) }
+  for entry in @pending.sorted_by(entry => entry.cycle) {
+    bytes.put_le32(u32(entry.event))
+    bytes.put_le32(u32(entry.cycle - @now))
+  }
+
+  bytes + List.filled(8 * (timer_count - @pending.size), u8(0))
+}
+
+// Returns the offset after the state, or else the name of the reason for refusing it. A state is
+// damaged unless scheduling its entries gives a list that saves the very same bytes.
+pub fn PlainList.load(edit self, timer_count: Int, buffer: [u8], offset: Int) -> Text {
+  if offset < 0 or offset >= buffer.size { return "not_a_save_state" }
+  bytes = buffer[offset..]
+  if bytes.first_items(4) != "EVQ1".bytes { return "not_a_save_state" }
+  numbers = bytes[4..bytes.size / 4 * 4].load_le32s(number => Int(number))
+  [now, timers, pending, ..] = numbers else return "cut_short"
+  if numbers.size < 3 + 2 * timers { return "cut_short" }
+  if timers > timer_count { return "too_many_timers" }
+
+  var loaded = PlainList(now)
+  for entry in numbers[3..3 + 2 * min(pending, timers)].chunks(2) {
+    if entry[0] < timers { _ = loaded.schedule(entry[0], now + entry[1]) }
+  }
+
+  expected = loaded.save(timers)
+  if not bytes.starts_with(expected) { return "damaged" }
+  self = loaded
+  "{offset + expected.size}"
+}
