@@ -186,3 +186,9 @@ internal proof fn time_passes(deadlines: Deadlines, now: u32, cycles: Int) {
 
   if deadlines.large is none { small_heap.time_passes(deadlines.small, now, cycles) }
 }
+
+// With nothing pending, the clock can be set to anything.
+internal proof fn idle_suits_any_clock(deadlines: Deadlines, now: u32) {
+  require deadlines.is_sound(), every turn in deadlines.turns() { turn is none }
+  claim deadlines.is_valid(now)
+}

@@ -8,7 +8,7 @@ pub module
 
 import ./deadlines { Deadlines }
 import ./order { half_range }
-import ./save_state
+import ./save_state { counter_in, differs_only_in, entries_in, size_of, timer_count_in }
 import ./turns { Turn }
 
 // The furthest ahead that a deadline can be, which is just under half the counter's range.
@@ -53,6 +53,7 @@ pub type EventQueue<Event: Plain> {
   seen: List<Bool>,
 }
   claim @deadlines.is_valid(@now) and @deadlines.turns().size == @events.size
+  claim @seen.size == @events.size and every is_seen in @seen { not is_seen }
 
 pub fn EventQueue.new(start: u32 = 0) -> EventQueue<Event> {
   claim result.now == start and result.pending_count() == 0
@@ -231,7 +232,9 @@ pub fn EventQueue.pending_count(self) -> Size {
 
 // How many bytes `save` writes. It only changes when a timer is added.
 pub fn EventQueue.save_size(self) -> Size {
+  claim result == 16 + 8 * @timer_count()
   claim never allocates
+  claim never panics
 
   save_state.size_for(u32(@events.size))
 }
@@ -239,11 +242,22 @@ pub fn EventQueue.save_size(self) -> Size {
 // Writes the counter, the deadlines and their order at `offset`, and returns the offset just after
 // them. It rearranges the heap, which is why it edits the queue, but no answer changes.
 pub fn EventQueue.save(edit self, edit buffer: [u8], offset: Int) -> Int fails NoRoom {
+  spec end = offset + 16 + 8 * (old self).timer_count()
+
+  claim fails == (offset < 0 or end > buffer.size)
+  claim if fails NoRoom(refusal) { refusal.size == end - offset and refusal.offset == offset }
+  claim if fails { identical(self, old self) and buffer == old buffer }
+  claim if succeeds { result == end and @is_saved_as(buffer[offset..]) }
+  claim differs_only_in(buffer, old buffer, offset, end)
+  claim @has_waited(old self, 0) and @now == old @now
   claim never allocates
+  claim never panics
+  claim terminates
 
   size = @save_size()
   if not 0 <= offset <= buffer.size - size { fail NoRoom { size, offset } }
   save_state.save(edit @deadlines, @now, u32(@events.size), edit buffer[offset..])
+  proof turns.renumbering_keeps_waits(@deadlines.turns(), (old @deadlines).turns(), @now)
   offset + size
 }
 
@@ -251,7 +265,18 @@ pub fn EventQueue.save(edit self, edit buffer: [u8], offset: Int) -> Int fails N
 // returns the offset just after them. Timers are matched by number and keep their events, and any
 // that the state doesn't have become idle. The buffer can hold anything.
 pub fn EventQueue.load(edit self, buffer: [u8], offset: Int) -> Int fails LoadError {
+  claim if fails LoadError(reason) { (old self).refusal_of(buffer, offset) == reason }
+  claim if fails { identical(self, old self) }
+  claim if succeeds {
+    (old self).refusal_of(buffer, offset) is none
+      and result == offset + size_of(buffer[offset..])
+      and @matches(buffer[offset..])
+  }
+
+  claim identical(@events, old @events)
   claim never allocates
+  claim never panics
+  claim terminates
 
   state = buffer.slice(offset, buffer.size) else fail :not_a_save_state
   size = save_state.check(state, edit @seen)
@@ -355,5 +380,35 @@ pub spec fn EventQueue.has_waited(self, before: EventQueue<Event>, cycles: Int) 
     and @keeps_others(none, before, cycles)
     and @pending_count() == before.pending_count()
 }
+
+// Why `load` refuses these bytes, or none if it doesn't.
+pub spec fn EventQueue.refusal_of(self, buffer: [u8], offset: Int) -> LoadError? {
+  if not 0 <= offset < buffer.size { return :not_a_save_state }
+  save_state.refusal(buffer[offset..], @timer_count())
+}
+
+// The queue has the state's counter, and just the timers that it lists are pending, with those
+// waits and in that order.
+pub spec fn EventQueue.matches(self, state: [u8]) -> Bool {
+  entries = entries_in(state)
+  @now == counter_in(state)
+    and @pending_count() == entries.size
+    and (every timer: Timer {
+      @wait_of(timer) is none or any entry in entries { entry.timer == timer.number() }
+    })
+    and every at, entry in entries {
+      @wait_of(numbered(entry.timer)) == entry.wait and every earlier in 0..at {
+        @is_before(numbered(entries[earlier].timer), numbered(entry.timer))
+      }
+    }
+}
+
+pub spec fn EventQueue.is_saved_as(self, state: [u8]) -> Bool {
+  save_state.refusal(state, @timer_count()) is none
+    and timer_count_in(state) == @timer_count()
+    and @matches(state)
+}
+
+pub spec fn numbered(number: u32) -> Timer { Timer { index: number } }
 
 spec fn EventQueue.turn_of(self, timer: Timer) -> Turn? { try @deadlines.turns().get(timer.index) }

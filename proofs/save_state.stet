@@ -1,0 +1,62 @@
+// What's true of a state while it's written or read, and the lemmas about it.
+
+part of save_state
+
+// All of the state is right but its entries.
+spec fn has_frame(state: [u8], now: u32, timer_count: Int, pending: Int) -> Bool {
+  has_magic(state)
+    and counter_in(state) == now
+    and timer_count_in(state) == timer_count
+    and entries_in(state).size == pending
+    and is_padded(state)
+}
+
+// The earliest of `all` have been listed, in order, and the rest are `left`.
+spec fn lists_the_earliest(entries: [Entry], all: [Turn?], left: [Turn?], now: u32) -> Bool {
+  left.size == all.size
+    and are_in_order(entries, all, now)
+    and (every timer in 0..all.size {
+      left[timer] == all[timer]
+        or (left[timer] is none and any entry in entries { entry.timer == timer })
+    })
+    and every entry in entries {
+      all[entry.timer] is some(turn) and every timer in 0..all.size {
+        if left[timer] is some(later) { turn.is_before(later, now) }
+      }
+    }
+}
+
+proof fn listing_the_first(entries: [Entry], entry: Entry, all: [Turn?], left: [Turn?], now: u32) {
+  require lists_the_earliest(entries, all, left, now), is_first(left, entry.timer, now)
+  require left[entry.timer]?.wait(now) == entry.wait
+  claim lists_the_earliest(entries + [entry], all, left.with_item_at(entry.timer, none), now)
+}
+
+proof fn a_listing_is_possible(entries: [Entry], turns: [Turn?], now: u32) {
+  require is_listing(entries, turns, now), are_ahead_of(turns, now)
+  claim are_possible(entries, turns.size)
+}
+
+proof fn scheduling_the_next(
+  entries: [Entry],
+  number: Int,
+  after: [Turn?],
+  before: [Turn?],
+  now: u32,
+) {
+  require 0 <= number < entries.size, are_possible(entries, before.size)
+  require is_listing(entries[..number], before, now)
+
+  entry = entries[number]
+
+  require is_scheduling(after, before, entry.timer, now +% entry.wait)
+
+  claim is_listing(entries[..number + 1], after, now)
+
+  scheduling_counts_once(after, before, entry.timer, now +% entry.wait)
+}
+
+proof fn one_listing_means_one_order(entries: [Entry], a: [Turn?], b: [Turn?], now: u32) {
+  require a.size == b.size, is_listing(entries, a, now), is_listing(entries, b, now)
+  claim is_renumbering(a, b)
+}
