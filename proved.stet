@@ -1,7 +1,8 @@
 // Laws about any sequence of calls, which use only what a caller can. This file is only here for
 // its proofs, and has no "pub module" line, so the package's users can't import it.
 
-import ./eventqueue { EventQueue, OutOfRange, Timer }
+import ./eventqueue { EventQueue, LoadError, NoRoom, OutOfRange, Timer, numbered }
+import ./save_state { counter_in, entries_in }
 
 // It's as unlike an Int as an event can be, so that the queue's claims are proved for a second
 // type.
@@ -48,6 +49,13 @@ spec fn PlainList.due_by(self, end: Int) -> Pending? {
 spec fn PlainList.run_to(self, end: Int) -> PlainList {
   due = @due_by(end) else return PlainList { ..self, now: end }
   PlainList { ..@cancel(due.timer), now: due.cycle }
+}
+
+spec fn PlainList.load(self, state: [u8]) -> PlainList {
+  now = Int(counter_in(state))
+  pending = entries_in(state)
+    .map(entry => Pending { timer: numbered(entry.timer), cycle: now + entry.wait })
+  PlainList { ..self, now, pending }
 }
 
 // A queue, and a plain list that has been given the same calls. Each method claims that their
@@ -199,6 +207,59 @@ pub fn Pair.pending_count(self) -> Size {
   @queue.pending_count()
 }
 
+// The list is left as it was, so no later answer changes.
+pub fn Pair.save(edit self, edit buffer: [u8], offset: Int) -> Int fails NoRoom {
+  claim fails == (offset < 0 or offset + 16 + 8 * @list.events.size > buffer.size)
+  claim identical(@list, old @list)
+  claim never panics
+
+  @queue.save(edit buffer, offset)
+}
+
+// Any bytes that load act as if their entries had been scheduled in order, at the saved cycle.
+pub fn Pair.load(edit self, buffer: [u8], offset: Int) -> Int fails LoadError {
+  claim never panics
+
+  end = @queue.load(buffer, offset)
+  @list = proof_only(@list.load(buffer[offset..]))
+  end
+}
+
+// Whatever the loader held, it then agrees with the saver's own list, and only its events differ.
+// So from here on, the same calls give the same answers in both. This doesn't rely on the format.
+pub fn Pair.load_from(edit self, edit saver: Pair, edit buffer: [u8], offset: Int) {
+  spec end = offset + 16 + 8 * (old saver).list.events.size
+
+  proved require saver.list.events.size <= @list.events.size, 0 <= offset, end <= buffer.size
+  claim succeeds
+  claim identical(@list, PlainList { ..(old saver).list, events: (old @list).events })
+  claim never panics
+
+  saved_to = saver.queue.save(edit buffer, offset)
+  loaded_to = @queue.load(buffer, offset)
+  prove saved_to == end and loaded_to == end
+  proof loading_agrees(@queue, saver.queue, saver.list, @list.events, buffer[offset..])
+  @list = proof_only(PlainList { ..saver.list, events: @list.events })
+}
+
+proof fn loading_agrees(
+  queue: EventQueue<Event>,
+  saver: EventQueue<Event>,
+  list: PlainList,
+  events: [Event],
+  state: [u8],
+) {
+  require agree(saver, list), saver.matches(state), queue.matches(state)
+  require queue.timer_count() == events.size
+  require every timer: Timer { identical(queue.event_of(timer), events.get(timer.number())) }
+  claim agree(queue, PlainList { ..list, events })
+
+  prove every timer: Timer { queue.wait_of(timer) == saver.wait_of(timer) }
+  prove every a: Timer {
+    every b: Timer { queue.is_before(a, b) == saver.is_before(a, b) }
+  }
+}
+
 // The harms, stated without the list or any order: an event that's early, late, lost or doubled,
 // or that fires once it's been canceled.
 
@@ -208,6 +269,7 @@ pub type Call =
   | schedule_at(Timer, u32)
   | cancel(Timer)
   | advance(Size)
+  | save(Int)
 
 // The cycles that have passed, and how many had each time that the watched event fired.
 spec data Log { elapsed: Int, firings: List<Int> }
@@ -221,7 +283,7 @@ spec fn leaves_alone(call: Call, timer: Timer, event: Int) -> Bool {
   match call {
     :add_timer(other) => other != event
     :schedule_in(other, _) | :schedule_at(other, _) | :cancel(other) => other != timer
-    :advance(_) => true
+    :advance(_) | :save(_) => true
   }
 }
 
@@ -293,6 +355,10 @@ fn watch(
       :schedule_in(other, delay) => queue.schedule_in(other, delay) catch _ {}
       :schedule_at(other, cycle) => queue.schedule_at(other, cycle) catch _ {}
       :cancel(other) => _ = queue.cancel(other)
+      :save(offset) => {
+        var buffer = List.filled(queue.save_size(), u8(0))
+        _ = queue.save(edit buffer, offset) catch _ { continue }
+      }
       :advance(cycles) => {
         var left: Int = cycles
         fired = queue.advance(edit left)
