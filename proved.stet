@@ -2,7 +2,7 @@
 // its proofs, and has no "pub module" line, so the package's users can't import it.
 
 import ./eventqueue { EventQueue, LoadError, NoRoom, OutOfRange, Timer, numbered }
-import ./save_state { counter_in, entries_in }
+import ./save_state { counter_in, entries_in, same_contents_mean_same_bytes }
 
 // It's as unlike an Int as an event can be, so that the queue's claims are proved for a second
 // type.
@@ -257,6 +257,59 @@ proof fn loading_agrees(
   prove every timer: Timer { queue.wait_of(timer) == saver.wait_of(timer) }
   prove every a: Timer {
     every b: Timer { queue.is_before(a, b) == saver.is_before(a, b) }
+  }
+}
+
+// Two machines that are in step save the same bytes, whatever their histories and their events, and
+// whatever was in their buffers.
+pub fn save_both(
+  edit a: EventQueue<Event>,
+  edit b: EventQueue<Event>,
+  edit a_state: [u8],
+  edit b_state: [u8],
+) {
+  proved require are_in_step(a, b), a_state.size == a.save_size(), b_state.size == b.save_size()
+  claim succeeds and a_state == b_state
+  claim never panics
+
+  _ = a.save(edit a_state, 0)
+  _ = b.save(edit b_state, 0)
+  prove a_state[0..] == a_state and b_state[0..] == b_state
+  proof in_step_means_same_entries(a, b, a_state, b_state, a.pending_count())
+  proof same_contents_mean_same_bytes(a_state, b_state, a.timer_count())
+}
+
+spec fn are_in_step(a: EventQueue<Event>, b: EventQueue<Event>) -> Bool {
+  a.now == b.now
+    and a.timer_count() == b.timer_count()
+    and (every timer: Timer { a.wait_of(timer) == b.wait_of(timer) })
+    and every first: Timer {
+      every second: Timer { a.is_before(first, second) == b.is_before(first, second) }
+    }
+}
+
+proof fn in_step_means_same_entries(
+  a: EventQueue<Event>,
+  b: EventQueue<Event>,
+  a_state: [u8],
+  b_state: [u8],
+  count: Int,
+) {
+  require are_in_step(a, b), a.matches(a_state), b.matches(b_state)
+  require 0 <= count <= entries_in(a_state).size
+  decreases count
+  claim entries_in(a_state).size == entries_in(b_state).size
+  claim every at in 0..count { entries_in(a_state)[at] == entries_in(b_state)[at] }
+
+  prove a.pending_count() == b.pending_count()
+
+  if count > 0 {
+    in_step_means_same_entries(a, b, a_state, b_state, count - 1)
+    x = numbered(entries_in(a_state)[count - 1].timer)
+    y = numbered(entries_in(b_state)[count - 1].timer)
+    prove b.wait_of(x) is not none and a.wait_of(y) is not none
+    prove x == y or a.is_before(x, y)
+    prove x == y or b.is_before(y, x)
   }
 }
 

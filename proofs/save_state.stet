@@ -60,3 +60,24 @@ proof fn one_listing_means_one_order(entries: [Entry], a: [Turn?], b: [Turn?], n
   require a.size == b.size, is_listing(entries, a, now), is_listing(entries, b, now)
   claim is_renumbering(a, b)
 }
+
+// The format has no slack, so what a state says decides every byte of it.
+internal proof fn same_contents_mean_same_bytes(a: [u8], b: [u8], timer_count: Int) {
+  require refusal(a, timer_count) is none, refusal(b, timer_count) is none
+  require a.size == size_of(a), b.size == size_of(b), a.size == b.size
+  require counter_in(a) == counter_in(b), entries_in(a) == entries_in(b)
+  claim a == b
+
+  end = 16 + 8 * entries_in(a).size
+  prove every number in 0..entries_in(a).size { entry_in(a, number) == entry_in(b, number) }
+  prove every at in 4..end { a[at] == b[at] } by {
+    prove at < 16 or entry_in(a, (at - 16) / 8) == entry_in(b, (at - 16) / 8)
+    same_number_means_same_bytes(a, b, at / 4 * 4)
+  }
+}
+
+proof fn same_number_means_same_bytes(a: [u8], b: [u8], start: Int) {
+  require 0 <= start, start + 4 <= a.size, start + 4 <= b.size
+  require number_at(a, start) == number_at(b, start)
+  claim every at in start..start + 4 { a[at] == b[at] }
+}
