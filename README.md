@@ -2,7 +2,7 @@
 
 Keeps an emulator's events in exact order, on a 32-bit cycle counter that can safely wrap. It's a
 four-ary heap of deadlines, with an index of where each one sits, so an event is moved or canceled
-in place. Nothing is allocated after setup.
+in place. It can be saved as bytes and loaded again. Nothing is allocated after setup.
 
 ## Using it
 Add the package to your project with `stet add PATH/TO/THIS/FOLDER handheld/eventqueue`. Give the
@@ -43,17 +43,97 @@ scheduled first.
 | `cycles_until(timer)` | How far off the timer is, or none if it's idle. |
 | `cycles_until_next()` | How long a processor can run before anything is due, or none if nothing is pending. |
 | `pending_count()` | How many timers are pending. |
+| `save_size()` | How many bytes a state takes, which is 16, and 8 for each timer. |
+| `save(edit buffer, offset)` | Writes the queue's state at `offset`, and returns the offset just after it. |
+| `load(buffer, offset)` | Takes on the state that's at `offset`, and returns the offset just after it. |
 
 - A deadline has to be 0 to `max_delay` (2^31 - 1) cycles ahead. Otherwise the call fails with
   `OutOfRange`, and the timer keeps any deadline that it had.
 - A timer has one deadline at most, and is idle again once it fires. Add one for each event that
   can be pending at the same time.
-- Use a timer only with the queue that made it, or with a later copy, which serves as a save state
-  in memory. In another queue, or a copy from before the timer was added, it would name a different
-  timer, or panic. So add all your timers before you save. Making a copy allocates.
+- A timer is a plain number, from 0 in the order of adding, and is tied to no queue. In another
+  queue, or a copy, it names the timer with that number, and the call panics if there's none.
 
 demo/ has a processor, a sound chip and a blitter that share a queue across a wrap. Build it with
 `stet build demo/main.stet -o tmp/demo`, and run `tmp/demo` to see each event and the final screen.
+
+## Saving and loading
+A state holds the counter, the deadlines and their order, but not the events. So add the same timers
+in the same order before you load, and add any new ones after those.
+
+```stet
+import handheld/eventqueue { EventQueue, Timer }
+import io
+
+type Event = scanline | sample
+
+data Machine { queue: EventQueue<Event>, scanline: Timer, sample: Timer }
+
+fn set_up() -> Machine {
+  var queue = EventQueue<Event>.new()
+  scanline = queue.add_timer(:scanline)
+  sample = queue.add_timer(:sample)
+  Machine { queue, scanline, sample }
+}
+
+fn main() {
+  var machine = set_up()
+  var buffer = List.filled(machine.queue.save_size(), u8(0))
+  machine.queue.schedule_in(machine.sample, 100)
+  machine.queue.schedule_in(machine.scanline, 100)
+  end = machine.queue.save(edit buffer, 0)
+  io.save("game.state", buffer[..end])
+
+  // This could be in another run.
+  var restored = set_up()
+  file = io.read("game.state")
+  _ = restored.queue.load(file, 0) catch reason {
+    Log.line("can't load game.state: {reason}")
+    return
+  }
+
+  var cycles_left = 100
+  while restored.queue.advance(edit cycles_left) is some(event) {
+    Console.print("{restored.queue.now} {event}")
+  }
+}
+```
+
+That prints `100 sample` and `100 scanline`, so the tie has kept its order. If your package.stet
+limits files, `stet needs src/main.stet --fix` adds game.state to it.
+
+- You can save at any time, even while you handle one event of a tie. It changes none of the queue's
+  answers, but it rearranges the heap, so it needs a queue that you can edit.
+- If the offset is negative or the state doesn't fit there, `save` fails with `NoRoom`, and writes
+  nothing.
+- Two queues with the same counter, number of timers, deadlines and firing order save the same
+  bytes. So comparing those shows whether two machines' queues are in step.
+- Loading forgets whatever was pending, and may turn the clock back. Each timer keeps its own event,
+  and any that the state doesn't have become idle. What you schedule afterward goes behind the
+  loaded events that it ties with.
+
+A refused load changes nothing. It fails with the first `LoadError` that applies:
+
+| Reason | When |
+|-|-|
+| `:not_a_save_state` | EVQ1 isn't at the offset, or the offset is outside the buffer. |
+| `:cut_short` | From the offset, there are fewer than 16 bytes, or fewer than the state's own number of timers calls for. |
+| `:too_many_timers` | It has more timers than this queue. |
+| `:damaged` | It has more pending than timers, a timer that's listed twice or isn't below its own number of timers, a wait of 2^31 or more, a wait shorter than the one before, or padding that isn't zero. |
+
+### The format
+Every number is unsigned, 32 bits and little-endian. With T timers, of which P are pending:
+
+| Offset | Bytes | What's there |
+|-|-|-|
+| 0 | 4 | The ASCII letters `EVQ1` |
+| 4 | 4 | The counter |
+| 8 | 4 | T |
+| 12 | 4 | P |
+| 16 | 8P | For each pending timer, in firing order: its number, and then its cycles until due |
+| 16 + 8P | 8(T - P) | Zeros |
+
+There's no checksum, so damage that leaves a possible state goes unnoticed.
 
 ## Speed
 Scheduling, canceling and firing take O(log n) time. A queue is fastest with up to 90 timers,
@@ -69,8 +149,10 @@ same.
 
 To time those and some other loads, run `stet build bench/main.stet -o tmp/bench && tmp/bench`.
 
-- A queue takes about 900 bytes, and a list of its events. Past 90 timers, it also takes 16 bytes
-  for each timer, in lists that grow by doubling.
+- Saving and loading take O(n log n) time. With a million timers pending, a save takes about 0.3 s,
+  and a load under 0.1 s. Both count as scheduling each pending timer once.
+- A queue takes about 900 bytes, a list of its events, and a byte for each timer. Past 90 timers, it
+  takes another 16 bytes for each. Its lists grow by doubling.
 - For speed, each call of `schedule_in`, `schedule_at` and `advance` is inlined. If you have a great
   many that seldom run, put them behind one function of your own, to keep your program small.
 - Now and then, a scheduling also passes over the whole heap. A small queue does that about once in
@@ -82,32 +164,40 @@ These hold for any sequence of calls, with any number of timers, however often t
 They cover both heaps, the move from one to the other, and the rare passes over a whole heap.
 - **The queue gives the same answers as a plain list with an unbounded clock,** which is kept in the
   order of scheduling and scanned from the start. So events fire in the order of their deadlines,
-  a tie goes to the one that was scheduled first, and a rescheduled one counts as new.
+  a tie goes to the one that was scheduled first, and a rescheduled one counts as new. A save leaves
+  that list alone, and a load replaces it with the state's entries.
 - **An event that you schedule fires once, on exactly its cycle.** Until then it's pending and the
   clock doesn't pass it, whatever you do with other timers. One that you cancel doesn't fire until
-  you schedule it again.
+  you schedule it again. Both hold until you load a state.
+- **A queue that loads a state goes on as the one that saved it would,** apart from having its own
+  events. A queue with at least as many timers always accepts it.
+- **Two queues with the same counter, number of timers, deadlines and firing order save the same
+  bytes.**
+- A save is refused exactly when it doesn't fit. Otherwise it writes the format above, and no byte
+  outside the state. A load is refused exactly as the table above says, and otherwise takes on just
+  what the bytes say. Both return the offset after the state, and a refusal changes nothing.
 - A deadline is refused exactly when it isn't 0 to 2^31 - 1 cycles ahead. A refusal changes nothing,
   and holds the delay that was asked for. `schedule_at` takes its cycle to be the next time that the
   counter reads it, so one in the past is refused if it's up to 2^31 cycles back. An older one may
   pass as a future one.
 - Scheduling, canceling, firing or adding a timer leaves the other timers' events, deadlines and
-  order alone. Only `advance` moves the clock, by exactly the cycles that it spends.
-- `cycles_until`, `cycles_until_next`, `pending_count` and the result of `cancel` are exact.
-- No call panics, apart from the three misuses below. Adding a timer, scheduling, canceling and
-  advancing always finish.
-- Scheduling, canceling, advancing and the three queries never allocate.
+  order alone. Apart from `load`, only `advance` moves the clock, by exactly the cycles that it
+  spends.
+- `cycles_until`, `cycles_until_next`, `pending_count`, `save_size` and the result of `cancel` are
+  exact.
+- No call panics, apart from the three misuses below, so `load` doesn't for any bytes or offset.
+  Adding a timer, scheduling, canceling, advancing, saving and loading always finish.
+- Scheduling, canceling, advancing, saving, loading and the four queries never allocate.
 
-The first two are in proved.stet, and the rest are on the calls in eventqueue.stet. turns.stet says
-what a heap means, and proofs/ has each heap's invariants and lemmas.
+The first four are in proved.stet, and the rest are on the calls in eventqueue.stet. turns.stet says
+what a heap means, and save_state.stet what the bytes mean. proofs/ has the invariants and lemmas.
 
 ### Where the proofs stop
 - The heaps never see an event, so their proofs don't depend on its type. eventqueue.stet is
   generic. All its claims are checked with a variant that holds a float or an array, and those on
-  the calls that change a queue are checked with Int too. The comparison with the list uses that
-  variant, and the law that an event fires once uses Int. Stet proves the queue's claims again for
-  your type if a claim of yours relies on them, which takes most of a minute the first time.
-- Nothing shows that a timer came from this queue. One from another queue acts as the timer here
-  that has the same number, if there is one.
+  the calls that change a queue are checked with Int too. The law that an event fires once uses Int,
+  and the other laws use that variant. Stet proves the queue's claims again for your type if a claim
+  of yours relies on them, which takes most of a minute the first time.
 - To prove that your own calls don't panic, put `claim never panics` on the function that makes
   them. Stet doesn't use the queue's claims for an importer's `must not panic` or `must only panic
   explicitly`, so under those lines it rejects even a correct call.
@@ -120,15 +210,18 @@ try the first two. The build also keeps some guards on the heaps' indexes and su
 proved never to fail.
 
 ## What's only tested
-The speed, the O(log n) time and the memory are measured or reasoned, and not proved. The text of
-`OutOfRange` and the demo's devices are only tested.
+The speed, the O(log n) time and the memory are measured or reasoned, and not proved. The texts of
+the failures and the demo's devices are only tested.
 
 The tests also run the built code, against a second plain list that's written apart from the
 proofs' one.
 - tests/model.tests compares each answer with it, over generated steps with many ties and wraps,
   and as a queue grows past 90 timers. test/bench_loads.stet compares both of the loads above in
   full, and test/load.stet another 20 million firings.
-- test/many_timers.stet compares a million timers' firings with a stable sort.
+- tests/model.tests also compares saved bytes, rewinds, and the answers to damaged states.
+  tests/save_state.tests has fixed bytes, which would show a change to the format.
+- test/many_timers.stet compares a million timers' firings with a stable sort, and
+  test/many_saved.stet does so after a save and a load.
 - small_heap.tests compares the two heaps with each other.
 - test/tickets.stet has a tie keep its order through more than 2^32 reschedulings in a large queue,
   and 2^28 in a small one.
