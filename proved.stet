@@ -274,7 +274,6 @@ pub fn save_both(
 
   _ = a.save(edit a_state, 0)
   _ = b.save(edit b_state, 0)
-  prove a_state[0..] == a_state and b_state[0..] == b_state
   proof in_step_means_same_entries(a, b, a_state, b_state, a.pending_count())
   proof same_contents_mean_same_bytes(a_state, b_state, a.timer_count())
 }
@@ -301,15 +300,14 @@ proof fn in_step_means_same_entries(
   claim entries_in(a_state).size == entries_in(b_state).size
   claim every at in 0..count { entries_in(a_state)[at] == entries_in(b_state)[at] }
 
-  prove a.pending_count() == b.pending_count()
-
   if count > 0 {
     in_step_means_same_entries(a, b, a_state, b_state, count - 1)
     x = numbered(entries_in(a_state)[count - 1].timer)
     y = numbered(entries_in(b_state)[count - 1].timer)
     prove b.wait_of(x) is not none and a.wait_of(y) is not none
-    prove x == y or a.is_before(x, y)
-    prove x == y or b.is_before(y, x)
+
+    // If the timers differed, each queue would put its own first, but they have the same order.
+    prove (x == y or a.is_before(x, y)) and (x == y or b.is_before(y, x))
   }
 }
 

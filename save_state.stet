@@ -166,6 +166,7 @@ fn are_entries_intact(state: [u8], pending: u32, timer_count: u32, edit seen: [B
 
   var last_wait: u32 = 0
   for number in 0..pending {
+    // The entries so far are intact, and `seen` marks just their timers.
     invariant are_possible(entries[..number], timer_count)
     invariant last_wait == if number == 0 { 0 } else { entries[number - 1].wait }
     invariant every timer in 0..seen.size {
@@ -219,6 +220,7 @@ fn schedule_entries(edit deadlines: Deadlines, state: [u8]) {
   now = state.load_le32(now_at)
   proof idle_suits_any_clock(deadlines, now)
   for number in 0..state.load_le32(pending_count_at) {
+    // Just the entries so far are pending, in their order.
     invariant deadlines.is_valid(now), deadlines.turns().size == timer_count
     invariant is_listing(entries[..number], deadlines.turns(), now)
 

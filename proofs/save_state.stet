@@ -69,15 +69,7 @@ internal proof fn same_contents_mean_same_bytes(a: [u8], b: [u8], timer_count: I
   claim a == b
 
   end = 16 + 8 * entries_in(a).size
-  prove every number in 0..entries_in(a).size { entry_in(a, number) == entry_in(b, number) }
   prove every at in 4..end { a[at] == b[at] } by {
     prove at < 16 or entry_in(a, (at - 16) / 8) == entry_in(b, (at - 16) / 8)
-    same_number_means_same_bytes(a, b, at / 4 * 4)
   }
-}
-
-proof fn same_number_means_same_bytes(a: [u8], b: [u8], start: Int) {
-  require 0 <= start, start + 4 <= a.size, start + 4 <= b.size
-  require number_at(a, start) == number_at(b, start)
-  claim every at in start..start + 4 { a[at] == b[at] }
 }
