@@ -1,27 +1,36 @@
 # Notes
 
 ## Open questions
-None.
+- **Should a save state hold the paused timers?** The ticket on pausing doesn't say, and EVQ1 has no
+  place for them. I took it that it should, since rule 7 would break otherwise, and refusing the save
+  would stop a rewind that saves every frame. So a queue with a paused timer saves a new format,
+  EVQ2, of the same size, which older builds refuse as not a save state. Any other queue saves EVQ1,
+  as before. Rule 8 now counts the paused timers too, since two queues that would resume differently
+  can't share their bytes and both keep rule 7.
 
 ## Rules that must always hold
 1. An event fires on exactly the cycle that I set, and the clock never runs past one that's pending.
 2. Events fire in the order that a plain scan of a list with an unbounded clock would give, even
    across a wrap.
 3. Events that are due together fire in the order that I scheduled them, however long ago that was.
-   One that I rescheduled counts as newly added, and goes behind any loaded ones that it ties with.
+   One that I rescheduled or resumed counts as newly added, and goes behind any loaded ones that it
+   ties with.
 4. No event is lost or fired twice, and one that I cancelled never fires. Only loading a state
-   undoes any of that: it forgets what was pending, and brings back what was saved.
+   undoes any of that: it forgets what was pending or paused, and brings back what was saved.
 5. A deadline that's half the counter's range or more ahead is refused, and the refusal changes
    nothing. Every nearer one is accepted.
 6. Once my queue is set up, it allocates nothing, even to save or load.
 7. After I load a state, the same calls on its timers give the same answers as on the queue that
    saved it.
-8. Two queues with the same counter, number of timers, deadlines and firing order save the same
-   bytes, whatever their histories.
+8. Two queues with the same counter, number of timers, deadlines and firing order, and the same
+   timers paused with the same cycles left, save the same bytes, whatever their histories.
 9. Saving changes none of the queue's answers, and no byte outside the state. A refused save or load
    changes nothing.
 10. Loading never panics, whatever the bytes and the offset are.
-11. A state that I've saved stays loadable, so the EVQ1 format never changes.
+11. A state that I've saved stays loadable, so the EVQ1 and EVQ2 formats never change.
+12. A paused timer never fires, and keeps its remaining cycles however long the clock runs.
+13. A timer that I only pause and resume, however often, fires once, when it has been pending for
+    exactly the delay that I set.
 
 ## Other rules
 - The counter is 32 bits, so a deadline can be up to 2^31 - 1 cycles ahead.
