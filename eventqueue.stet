@@ -1,21 +1,22 @@
 // Keeps an emulator's events in exact order, on a 32-bit cycle counter that can safely wrap.
 //
-// At setup, add a timer for each thing that can happen. After that, scheduling, canceling and
-// firing take O(log n) time and allocate nothing. The queue can also be saved as bytes and loaded
-// again, without allocating.
+// At setup, add a timer for each thing that can happen. After that, scheduling, canceling, pausing,
+// resuming and firing take O(log n) time and allocate nothing. The queue can also be saved as bytes
+// and loaded again, without allocating.
 
 pub module
 
 import ./deadlines { Deadlines }
 import ./order { half_range }
+import ./pauses { Pauses }
 import ./save_state { counter_in, differs_only_in, entries_in, size_of, timer_count_in }
 import ./turns { Turn }
 
 // The furthest ahead that a deadline can be, which is just under half the counter's range.
 pub const max_delay = half_range - 1
 
-// A timer is either idle or pending with one deadline. It's a plain number, tied to no queue, so in
-// any queue it names the timer that was added in the same position.
+// A timer is idle, paused, or pending with one deadline. It's a plain number, tied to no queue, so
+// in any queue it names the timer that was added in the same position.
 pub type Timer { index: u32 }
 
 Timer is Equal
@@ -49,6 +50,7 @@ pub type EventQueue<Event: Plain> {
   pub readonly now: u32,
   events: List<Event>,
   deadlines: Deadlines,
+  pauses: Pauses,
   // Room for `load` to find a timer that's listed twice, without allocating or touching the heap.
   seen: List<Bool>,
 }
@@ -60,7 +62,7 @@ pub fn EventQueue.new(start: u32 = 0) -> EventQueue<Event> {
   claim result.timer_count() == 0
   claim never panics
 
-  EventQueue { now: start, events: [], deadlines: Deadlines(), seen: [] }
+  EventQueue { now: start, events: [], deadlines: Deadlines(), pauses: Pauses(), seen: [] }
 }
 
 // Adds an idle timer, which gives `event` each time that it fires. This is the only call that
@@ -76,6 +78,7 @@ pub fn EventQueue.add_timer(edit self, event: Event) -> Timer {
   claim terminates
 
   @events.push(event)
+  @pauses.add_timer()
   @seen.push(false)
   timer = Timer { index: @deadlines.add_timer(@now) }
   proof turns.renumbering_keeps_waits(@deadlines.turns(), (old @deadlines).turns() + [none], @now)
@@ -83,7 +86,7 @@ pub fn EventQueue.add_timer(edit self, event: Event) -> Timer {
 }
 
 // Sets a timer to fire `delay` cycles from now, after any that are already due on that cycle. If it
-// was pending, its old deadline is forgotten.
+// was pending or paused, the cycles that it had left are forgotten.
 pub inline fn EventQueue.schedule_in(edit self, timer: Timer, delay: Int) fails OutOfRange {
   require timer.index < @events.size
   claim fails == (delay < 0 or delay >= 1 << 31)
@@ -96,6 +99,7 @@ pub inline fn EventQueue.schedule_in(edit self, timer: Timer, delay: Int) fails 
   claim terminates
 
   if not 0 <= delay <= max_delay { fail OutOfRange { delay } }
+  @pauses.remove(timer.index)
   @deadlines.set(timer.index, @now, u32(delay))
   proof turns.scheduling_counts_once(
     @deadlines.turns(),
@@ -134,7 +138,29 @@ pub fn EventQueue.cancel(edit self, timer: Timer) -> Bool {
   claim never panics
   claim terminates
 
+  @pauses.remove(timer.index)
   @deadlines.remove(timer.index)
+}
+
+// Stops a pending timer, and keeps the cycles that it has left. Returns false, and changes nothing,
+// if it wasn't pending.
+pub fn EventQueue.pause(edit self, timer: Timer) -> Bool {
+  require timer.index < @events.size
+
+  left = @cycles_until(timer) else return false
+  _ = @cancel(timer)
+  @pauses.set(timer.index, u32(left))
+  true
+}
+
+// Schedules a paused timer, for the cycles that it has left. Returns false, and changes nothing, if
+// it wasn't paused.
+pub fn EventQueue.resume(edit self, timer: Timer) -> Bool {
+  require timer.index < @events.size
+
+  left = @pauses.cycles_left[timer.index] else return false
+  @schedule_in(timer, left) catch _ { never }
+  true
 }
 
 // Runs the clock for up to `cycles`, and takes the cycles that it ran off that number.
@@ -194,7 +220,7 @@ pub inline fn EventQueue.advance(edit self, edit cycles: Int) -> Event? {
   none
 }
 
-// Returns none if the timer is idle.
+// Returns none if the timer is idle or paused.
 pub fn EventQueue.cycles_until(self, timer: Timer) -> Int? {
   require timer.index < @events.size
   claim result == @wait_of(timer)
@@ -204,7 +230,14 @@ pub fn EventQueue.cycles_until(self, timer: Timer) -> Int? {
   @cycles_to(try @deadlines.deadline(timer.index))
 }
 
-// How long a processor can run before anything is due. Returns none if every timer is idle.
+// The cycles that a paused timer has left. Returns none if the timer is idle or pending.
+pub fn EventQueue.paused_cycles_left(self, timer: Timer) -> Int? {
+  require timer.index < @events.size
+
+  Int(try @pauses.cycles_left[timer.index])
+}
+
+// How long a processor can run before anything is due. Returns none if no timer is pending.
 pub inline fn EventQueue.cycles_until_next(self) -> Int? {
   claim result is none or any timer: Timer { @wait_of(timer) == result }
   claim every timer: Timer {

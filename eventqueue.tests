@@ -106,7 +106,14 @@ test "a copy of a queue is a save state, with few timers or many" {
   expect rig.run(50) == "sound@20 cpu@20"
 }
 
-type Misuse = schedule_in | schedule_at | cancel | cycles_until
+type Misuse =
+  | schedule_in
+  | schedule_at
+  | cancel
+  | pause
+  | resume
+  | cycles_until
+  | paused_cycles_left
 
 // The small heap has room for timers that haven't been added, so no index would catch these.
 test "a timer that this queue hasn't reached is a panic, with few timers or many" {
@@ -122,7 +129,10 @@ test "a timer that this queue hasn't reached is a panic, with few timers or many
       :schedule_in => misused.schedule_in(foreign, 1)
       :schedule_at => misused.schedule_at(foreign, 1)
       :cancel => _ = misused.cancel(foreign)
+      :pause => _ = misused.pause(foreign)
+      :resume => _ = misused.resume(foreign)
       :cycles_until => _ = misused.cycles_until(foreign)
+      :paused_cycles_left => _ = misused.paused_cycles_left(foreign)
     }
   }) fails tasks.StopReport { reason: :panic, .. }
 }

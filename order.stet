@@ -6,6 +6,9 @@ must not panic
 // that apart.
 pub const half_range = 1 << 31
 
+// How far ahead a deadline can be.
+pub type Delay = u32 where it < half_range
+
 // An event's place in the firing order. The high half is its deadline, and the low half is its
 // ticket, which counts up as events are scheduled. They share a word so that one subtraction
 // compares the deadlines and also breaks a tie.

@@ -1,42 +1,7 @@
 // Saving and loading, as a caller sees them.
 
-import codec
-import eventqueue { EventQueue, LoadError, NoRoom, Timer }
-
-// A timer's event is its number.
-type Rig { queue: EventQueue<Int>, timers: List<Timer> }
-
-fn Rig.new(start: u32, timer_count: Int) -> Rig {
-  var queue = EventQueue<Int>.new(start)
-  timers = List.filled_by(timer_count, event => queue.add_timer(event))
-  Rig { queue, timers }
-}
-
-fn Rig.schedule(edit self, numbers: [Int], delay: Int) {
-  for number in numbers { @queue.schedule_in(@timers[number], delay) }
-}
-
-// Lists what fires, each with the counter's reading.
-fn Rig.run(edit self, cycles: Int) -> Text {
-  var left = cycles, fired = List<Text>()
-  while @queue.advance(edit left) is some(event) { fired.push("{event}@{@queue.now}") }
-  fired.join(" ")
-}
-
-// The buffer starts dirty, so that any byte that isn't written shows.
-fn Rig.saved(edit self) -> List<u8> {
-  var bytes = List.filled(@queue.save_size(), u8(0xff))
-  expect @queue.save(edit bytes, 0) == bytes.size
-  bytes
-}
-
-fn hex(text: Str) -> List<u8> { codec.from_hex(text.replace(" ", "")) else panic("not hex") }
-
-fn state_of(numbers: [u32]) -> List<u8> {
-  var bytes = copy "EVQ1".bytes
-  for number in numbers { bytes.put_le32(number) }
-  bytes
-}
+import eventqueue { EventQueue, LoadError, NoRoom }
+import ./rig { Rig, hex, state_of }
 
 // Timers 2 and 0 are tied just after a wrap, in that order, and timer 1 is idle.
 fn sample_rig() -> Rig {
