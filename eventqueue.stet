@@ -272,8 +272,9 @@ pub fn EventQueue.save_size(self) -> Size {
   save_state.size_for(u32(@events.size))
 }
 
-// Writes the counter, the deadlines and their order at `offset`, and returns the offset just after
-// them. It rearranges the heap, which is why it edits the queue, but no answer changes.
+// Writes the counter, the deadlines, their order and the paused timers at `offset`, and returns the
+// offset just after them. It rearranges the heap, which is why it edits the queue, but no answer
+// changes.
 pub fn EventQueue.save(edit self, edit buffer: [u8], offset: Int) -> Int fails NoRoom {
   spec end = offset + 16 + 8 * (old self).timer_count()
 
@@ -290,13 +291,17 @@ pub fn EventQueue.save(edit self, edit buffer: [u8], offset: Int) -> Int fails N
   size = @save_size()
   if not 0 <= offset <= buffer.size - size { fail NoRoom { size, offset } }
   save_state.save(edit @deadlines, @now, u32(@events.size), edit buffer[offset..])
+  if @pauses.is_used {
+    save_state.add_paused(@pauses.cycles_left, edit buffer[offset..])
+  }
+
   proof turns.renumbering_keeps_waits(@deadlines.turns(), (old @deadlines).turns(), @now)
   offset + size
 }
 
-// Replaces the counter, the deadlines and their order with those that were saved at `offset`, and
-// returns the offset just after them. Timers are matched by number and keep their events, and any
-// that the state doesn't have become idle. The buffer can hold anything.
+// Replaces the counter, the deadlines, their order and the paused timers with those that were saved
+// at `offset`, and returns the offset just after them. Timers are matched by number and keep their
+// events, and any that the state doesn't have become idle. The buffer can hold anything.
 pub fn EventQueue.load(edit self, buffer: [u8], offset: Int) -> Int fails LoadError {
   claim if fails LoadError(reason) { (old self).refusal_of(buffer, offset) == reason }
   claim if fails { identical(self, old self) }
@@ -314,6 +319,7 @@ pub fn EventQueue.load(edit self, buffer: [u8], offset: Int) -> Int fails LoadEr
   state = buffer.slice(offset, buffer.size) else fail :not_a_save_state
   size = save_state.check(state, edit @seen)
   @now = save_state.load(edit @deadlines, u32(@events.size), state)
+  save_state.load_paused(edit @pauses, state)
   offset + size
 }
 

@@ -1,12 +1,13 @@
-// A queue's counter, deadlines and firing order as bytes. README.md gives the format, which mustn't
-// change, since saved files have to stay loadable.
+// A queue's counter, deadlines and firing order as bytes. README.md gives the formats, which
+// mustn't change, since saved files have to stay loadable. saved_pauses.stet adds paused timers.
 //
 // In this file, a `state` is bytes that begin with a save state, and may go on past its end.
 
-part proofs/save_state
+part saved_pauses, proofs/save_state
 
 import ./deadlines { Deadlines, idle_suits_any_clock, valid_turns }
-import ./order { half_range }
+import ./order { Delay, half_range }
+import ./pauses { Pauses }
 import ./turns {
   Turn, are_ahead_of, going_idle, is_first, is_renumbering, is_scheduling, pending_count,
   scheduling_counts_once,
@@ -14,7 +15,7 @@ import ./turns {
 
 // Why a load was refused. It's the first of these that applies.
 pub type LoadError =
-  // EVQ1 isn't at the offset, or the offset is outside the buffer.
+  // Neither EVQ1 nor EVQ2 is at the offset, or the offset is outside the buffer.
   | not_a_save_state
   // The buffer ends before the state does.
   | cut_short
@@ -42,7 +43,7 @@ const timer_count_at = 8
 const pending_count_at = 12
 const header_size = 16
 
-// A pending timer, as it's listed after the header.
+// A timer, as it's listed after the header.
 pub data Entry { timer: u32, wait: u32 }
 
 const entry_size = 8
@@ -139,7 +140,8 @@ internal fn check(state: [u8], edit seen: [Bool]) -> Size fails LoadError {
   claim never panics
   claim terminates
 
-  if not state.starts_with(magic) { fail :not_a_save_state }
+  has_paused = state.starts_with(paused_magic)
+  if not has_paused and not state.starts_with(magic) { fail :not_a_save_state }
   if state.size < header_size { fail :cut_short }
   timer_count = state.load_le32(timer_count_at)
   size = size_for(timer_count)
@@ -148,8 +150,9 @@ internal fn check(state: [u8], edit seen: [Bool]) -> Size fails LoadError {
 
   pending = state.load_le32(pending_count_at)
   if pending > timer_count { fail :damaged }
-  if state[size_for(pending)..size].any(byte => byte != 0) { fail :damaged }
+  if not has_paused and state[size_for(pending)..size].any(byte => byte != 0) { fail :damaged }
   is_intact = are_entries_intact(state, pending, timer_count, edit seen)
+    and (not has_paused or are_paused_intact(state, pending, timer_count, seen))
   seen.fill(false)
   if not is_intact { fail :damaged }
   size

@@ -190,3 +190,108 @@ expect LoadError.all.map(reason => "{reason}") == [
   "the save state has more timers than this queue",
   "the save state is damaged",
 ]
+
+// Timer 2 is pending, timer 3 is paused with 7 left and timer 0 with none, and timer 1 is idle.
+fn paused_rig() -> Rig {
+  var rig = Rig(4_294_967_290, 4)
+  rig.schedule([2], 10)
+  rig.schedule([3], 7)
+  rig.schedule([0], 0)
+  for number in each([3, 0], [0, 3]) { expect rig.pause(number) }
+  rig
+}
+
+// What that saves. These bytes mustn't change either.
+fn paused_sample() -> List<u8> {
+  hex("45565132 faffffff 04000000 01000000 02000000 0a000000")
+    + hex("00000000 00000080 03000000 07000080 00000000 00000000")
+}
+
+test "a state lists the paused timers by number, in the same size, and saving leaves them paused" {
+  var rig = paused_rig(), buffer = [u8(0xff); 58]
+  expect rig.queue.save_size() == 48 and rig.queue.save(edit buffer, 5) == 53
+  expect buffer[..] == concat([[u8(0xff); 5], paused_sample(), [u8(0xff); 5]])
+  expect rig.run(100) == "2@4" and rig.left(0) == 0 and rig.left(3) == 7
+}
+
+test "once no timer is paused, a queue saves EVQ1 again" {
+  var rig = sample_rig()
+  rig.schedule([1], 5)
+  expect rig.pause(0) and rig.pause(1) and rig.pause(2)
+  rig.schedule([2], 10)
+  expect rig.resume(0) and not rig.queue.cancel(rig.timers[1])
+  expect rig.saved() == sample()
+}
+
+// Every timer is paused, with this many cycles left.
+fn all_paused(timer_count: Int, cycles: Int) -> Rig {
+  var rig = Rig(500, timer_count)
+  for number in 0..timer_count {
+    rig.schedule([number], cycles)
+    expect rig.pause(number)
+  }
+
+  rig
+}
+
+test "loading brings back just the timers that were paused" {
+  var rig = all_paused(each(4, 90, 91), 33)
+  expect rig.resume(3)
+  expect rig.queue.load(paused_sample(), 0) == 48
+  expect rig.run(100) == "2@4"
+  for number in 0..rig.timers.size { expect rig.resume(number) == (number is 0 | 3) }
+  expect rig.run(100) == "0@94 3@101"
+}
+
+test "loading an EVQ1 state leaves no timer paused" {
+  var rig = all_paused(each(3, 91), 33)
+  expect rig.queue.load(sample(), 0) == 40 and rig.run(100) == "2@4 0@4"
+  for number in 0..rig.timers.size { expect not rig.resume(number) }
+}
+
+test "a state can have every timer paused, for the longest delay" {
+  var saver = all_paused(each(1, 91), 2_147_483_647), loader = Rig(0, 91)
+  _ = loader.queue.load(saver.saved(), 0)
+  for number in 0..saver.timers.size { expect loader.left(number) == 2_147_483_647 }
+}
+
+// Why a queue refuses the paused sample with one number replaced. Its own pauses have to stay.
+fn paused_refusal(at: Int, number: u32) -> LoadError? {
+  var rig = all_paused(4, 33), bytes = paused_sample()
+  bytes.store_le32(at, number)
+  before = rig.saved()
+  expect rig.queue.load(bytes, 0) fails _
+  expect rig.saved() == before
+  refusal_of(bytes)
+}
+
+test "paused timers that no queue could have saved are damage" {
+  // The number pending. With 0, the pending timer is padding, and with 2, a paused one is pending.
+  expect paused_refusal(12, each(u32(0), 2)) == :damaged
+
+  // The second paused timer is listed twice, is also pending, or isn't in the state.
+  expect paused_refusal(32, each(u32(0), 2, 4)) == :damaged
+
+  // Either one has lost its mark, or the padding isn't zero.
+  expect paused_refusal(each(28, 36, 40, 44), 1) == :damaged
+}
+
+test "paused timers that are out of order are damage" {
+  var bytes = paused_sample()
+  bytes.swap(24, 32)
+  expect refusal_of(bytes) == :damaged
+}
+
+test "a state is EVQ2 exactly when it has a paused timer" {
+  var bytes = each(sample(), paused_sample(), state_of([7, 0, 0]))
+  bytes[3] = if bytes[3] == '1' { '2' } else { '1' }
+  expect refusal_of(bytes) == :damaged
+  bytes[3] = '3'
+  expect refusal_of(bytes) == :not_a_save_state
+}
+
+test "an EVQ2 state can also be cut short, or have too many timers" {
+  expect refusal_of(paused_sample()[..each(4..48)]) == :cut_short
+  var larger = all_paused(5, 33)
+  expect refusal_of(larger.saved()) == :too_many_timers
+}
