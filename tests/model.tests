@@ -10,6 +10,8 @@ type Step =
   | schedule_in(pick: u8, delay: Int)
   | schedule_at(pick: u8, ahead: u32)
   | cancel(pick: u8)
+  | pause(pick: u8)
+  | resume(pick: u8)
   | advance(Size)
   | save
   | rewind(pick: u8)
@@ -65,6 +67,14 @@ fn Pair.apply(edit self, step: Step) {
       event = Int(pick) % @timers.size
       expect @queue.cancel(@timers[event]) == @model.cancel(event)
     }
+    :pause(pick) => {
+      event = Int(pick) % @timers.size
+      expect @queue.pause(@timers[event]) == @model.pause(event)
+    }
+    :resume(pick) => {
+      event = Int(pick) % @timers.size
+      expect @queue.resume(@timers[event]) == @model.resume(event)
+    }
     :advance(cycles) => {
       end = @model.now + cycles
       var left: Int = cycles
@@ -87,10 +97,12 @@ fn Pair.apply(edit self, step: Step) {
   expect @queue.cycles_until_next() == @model.cycles_until_next()
 }
 
-// Compares every deadline, and then fires all that's left.
+// Compares every timer, and then resumes and fires all that's left.
 fn Pair.finish(edit self) {
   for event, timer in @timers {
     expect @queue.cycles_until(timer) == @model.cycles_until(event)
+    expect @queue.paused_cycles_left(timer) == @model.paused_cycles_left(event)
+    expect @queue.resume(timer) == @model.resume(event)
   }
 
   for _ in 0..=@model.pending_count() { @apply(:advance(1 << 32)) }
@@ -102,6 +114,13 @@ test "any steps agree with the plain list" (start: u32, steps: List<Step>) {
   pair.finish()
 }
 
+test "rewinding to before a pause ends it" {
+  var pair = Pair(0, 3)
+  steps: List<Step> = [:schedule_in(1, 0), :save, :pause(1), :rewind(0)]
+  for step in steps { pair.apply(step) }
+  pair.finish()
+}
+
 // Generated lists are too short to fill the heap, so these runs are long. Their spans fall on a
 // coarse grid, which makes ties common. With the widest grid, the counter wraps every few firings
 // and deadlines land on both sides of the limit.
@@ -109,14 +128,17 @@ test "long runs with many ties and wraps agree with the plain list" (seed: u64) 
   var rng = random.new(seed)
   grid = [1, 1000, 1 << 28][rng.below(3)]
   var pair = Pair(0 -% u32(rng.below(8 * grid)), rng.between(1, 120))
+  kinds = each(10, 14)  // The last four pause and resume.
   for _ in 0..600 {
     pick = u8.wrap(rng.next())
     span = max(rng.below(9) * grid - Int(rng.chance(0.2)), 0)
-    pair.apply(match rng.below(10) {
+    pair.apply(match rng.below(kinds) {
       0..=3 => :schedule_in(pick, span)
       4..=5 => :schedule_at(pick, u32(span))
       6 => :cancel(pick)
-      else => :advance(span)
+      7..=9 => :advance(span)
+      10..=11 => :pause(pick)
+      else => :resume(pick)
     })
   }
 
@@ -145,16 +167,19 @@ test "long runs with saves and rewinds agree with the plain list" (seed: u64) {
   var rng = random.new(seed)
   grid = [1, 1000, 1 << 28][rng.below(3)]
   var pair = Pair(0 -% u32(rng.below(8 * grid)), rng.between(1, 120))
+  kinds = each(40, 52)  // The last twelve pause and resume.
   for _ in 0..600 {
     pick = u8.wrap(rng.next())
     span = max(rng.below(9) * grid - Int(rng.chance(0.2)), 0)
-    pair.apply(match rng.below(40) {
+    pair.apply(match rng.below(kinds) {
       0..=24 => :schedule_in(pick, span)
       25..=27 => :cancel(pick)
       28..=34 => :advance(span)
       35..=36 => :add_timer
       37..=38 => :save
-      else => :rewind(pick)
+      39 => :rewind(pick)
+      40..=45 => :pause(pick)
+      else => :resume(pick)
     })
   }
 
@@ -169,6 +194,10 @@ fn random_pair(edit rng: random.Rng, timer_count: Int) -> Pair {
   }
 
   pair.apply(:advance(grid))
+  if rng.chance(0.5) {
+    for _ in 0..=rng.below(timer_count) { pair.apply(:pause(u8.wrap(rng.next()))) }
+  }
+
   pair
 }
 
@@ -187,6 +216,10 @@ test "another queue's state, changed or not, loads or is refused as the plain li
       was = state.load_le32(at)
       other = state.load_le32(4 * rng.below(state.size / 4))
       state.store_le32(at, [was +% 1, was -% 1, was ^ (1 << 31), 0, other][rng.below(5)])
+    }
+
+    if rng.chance(0.1) {
+      state[3] = if state[3] == '1' { '2' } else { '1' }
     }
 
     offset = rng.below(4)

@@ -3,9 +3,12 @@
 
 data Pending { event: Int, cycle: i128 }
 
-pub type PlainList { pub readonly now: i128, pending: List<Pending> }
+// `paused` gives the cycles that each paused event has left.
+pub type PlainList { pub readonly now: i128, pending: List<Pending>, paused: Map<Int, Int> }
 
-pub fn PlainList.new(start: i128) -> PlainList { PlainList { now: start, pending: [] } }
+pub fn PlainList.new(start: i128) -> PlainList {
+  PlainList { now: start, pending: [], paused: Map() }
+}
 
 // Returns false if the deadline is refused.
 pub fn PlainList.schedule(edit self, event: Int, cycle: i128) -> Bool {
@@ -16,10 +19,25 @@ pub fn PlainList.schedule(edit self, event: Int, cycle: i128) -> Bool {
 }
 
 pub fn PlainList.cancel(edit self, event: Int) -> Bool {
+  _ = @paused.swap_remove(event)
   at = @pending.find_where(entry => entry.event == event) else return false
   _ = @pending.remove(at)
   true
 }
+
+pub fn PlainList.pause(edit self, event: Int) -> Bool {
+  at = @pending.find_where(entry => entry.event == event) else return false
+  @paused[event] = Int(@pending.remove(at).cycle - @now)
+  true
+}
+
+pub fn PlainList.resume(edit self, event: Int) -> Bool {
+  left = @paused.swap_remove(event) else return false
+  @pending.push(Pending { event, cycle: @now + left })
+  true
+}
+
+pub fn PlainList.paused_cycles_left(self, event: Int) -> Int? { @paused.get(event) }
 
 // Fires the next event that's due by `end`. If there's none, the clock goes to `end`.
 pub fn PlainList.fire_by(edit self, end: i128) -> Int? {
@@ -54,14 +72,20 @@ pub fn PlainList.pending_count(self) -> Int { @pending.size }
 
 // The bytes that a queue with this many timers should save, if each event is its timer's number.
 pub fn PlainList.save(self, timer_count: Int) -> List<u8> {
-  var bytes = copy "EVQ1".bytes
+  letters = if @paused.is_empty() { "EVQ1" } else { "EVQ2" }
+  var bytes = copy letters.bytes
   for number in [u32.wrap(@now), u32(timer_count), u32(@pending.size)] { bytes.put_le32(number) }
   for entry in @pending.sorted_by(entry => entry.cycle) {
     bytes.put_le32(u32(entry.event))
     bytes.put_le32(u32(entry.cycle - @now))
   }
 
-  bytes + List.filled(8 * (timer_count - @pending.size), u8(0))
+  for entry in @paused.entry_list().sorted_by(entry => entry.key) {
+    bytes.put_le32(u32(entry.key))
+    bytes.put_le32(u32(2_147_483_648 + entry.value))
+  }
+
+  bytes + List.filled(8 * (timer_count - @pending.size - @paused.size), u8(0))
 }
 
 // Returns the offset after the state, or else the name of the reason for refusing it. A state is
@@ -69,15 +93,18 @@ pub fn PlainList.save(self, timer_count: Int) -> List<u8> {
 pub fn PlainList.load(edit self, timer_count: Int, buffer: [u8], offset: Int) -> Text {
   if offset < 0 or offset >= buffer.size { return "not_a_save_state" }
   bytes = buffer[offset..]
-  if bytes.first_items(4) != "EVQ1".bytes { return "not_a_save_state" }
+  if not bytes.starts_with("EVQ1") and not bytes.starts_with("EVQ2") { return "not_a_save_state" }
   numbers = bytes[4..bytes.size / 4 * 4].load_le32s(number => Int(number))
   [now, timers, pending, ..] = numbers else return "cut_short"
   if numbers.size < 3 + 2 * timers { return "cut_short" }
   if timers > timer_count { return "too_many_timers" }
 
   var loaded = PlainList(now)
-  for entry in numbers[3..3 + 2 * min(pending, timers)].chunks(2) {
-    if entry[0] < timers { _ = loaded.schedule(entry[0], now + entry[1]) }
+  for entry in numbers[3..3 + 2 * timers].chunks(2) {
+    is_paused = entry[1] >= 2_147_483_648
+    if entry[0] >= timers or (not is_paused and loaded.pending.size == pending) { continue }
+    _ = loaded.schedule(entry[0], now + entry[1] % 2_147_483_648)
+    if is_paused { _ = loaded.pause(entry[0]) }
   }
 
   expected = loaded.save(timers)
