@@ -9,7 +9,7 @@ pub module
 import ./deadlines { Deadlines }
 import ./order { half_range }
 import ./pauses { Pauses }
-import ./save_state { counter_in, differs_only_in, entries_in, size_of, timer_count_in }
+import ./save_state { counter_in, differs_only_in, entries_in, paused_in, size_of, timer_count_in }
 import ./turns { Turn }
 
 // The furthest ahead that a deadline can be, which is just under half the counter's range.
@@ -56,6 +56,9 @@ pub type EventQueue<Event: Plain> {
 }
   claim @deadlines.is_valid(@now) and @deadlines.turns().size == @events.size
   claim @seen.size == @events.size and every is_seen in @seen { not is_seen }
+  claim @pauses.cycles_left.size == @events.size and every index in 0..@events.size {
+    @pauses.cycles_left[index] is none or @deadlines.turns()[index] is none
+  }
 
 pub fn EventQueue.new(start: u32 = 0) -> EventQueue<Event> {
   claim result.now == start and result.pending_count() == 0
@@ -71,7 +74,7 @@ pub fn EventQueue.add_timer(edit self, event: Event) -> Timer {
   require @events.size < u32.max_value()
   claim result.number() == (old self).timer_count()
     and @timer_count() == (old self).timer_count() + 1
-  claim identical(@event_of(result), event) and @wait_of(result) is none
+  claim identical(@event_of(result), event) and @is_idle(result)
   claim @keeps_others(result, old self, 0) and @now == old @now
   claim @pending_count() == (old self).pending_count()
   claim never panics
@@ -146,6 +149,12 @@ pub fn EventQueue.cancel(edit self, timer: Timer) -> Bool {
 // if it wasn't pending.
 pub fn EventQueue.pause(edit self, timer: Timer) -> Bool {
   require timer.index < @events.size
+  claim result == ((old self).wait_of(timer) is not none)
+  claim if result { @has_paused(timer, old self) } else { identical(self, old self) }
+  claim @now == old @now
+  claim never allocates
+  claim never panics
+  claim terminates
 
   left = @cycles_until(timer) else return false
   _ = @cancel(timer)
@@ -157,6 +166,17 @@ pub fn EventQueue.pause(edit self, timer: Timer) -> Bool {
 // it wasn't paused.
 pub fn EventQueue.resume(edit self, timer: Timer) -> Bool {
   require timer.index < @events.size
+  claim result == ((old self).pause_of(timer) is not none)
+  claim if (old self).pause_of(timer) is some(cycles) {
+    @has_scheduled(timer, cycles, old self)
+  } else {
+    identical(self, old self)
+  }
+
+  claim @now == old @now
+  claim never allocates
+  claim never panics
+  claim terminates
 
   left = @pauses.cycles_left[timer.index] else return false
   @schedule_in(timer, left) catch _ { never }
@@ -233,6 +253,10 @@ pub fn EventQueue.cycles_until(self, timer: Timer) -> Int? {
 // The cycles that a paused timer has left. Returns none if the timer is idle or pending.
 pub fn EventQueue.paused_cycles_left(self, timer: Timer) -> Int? {
   require timer.index < @events.size
+  claim result == @pause_of(timer)
+  claim result is none or @wait_of(timer) is none
+  claim never allocates
+  claim never panics
 
   Int(try @pauses.cycles_left[timer.index])
 }
@@ -292,6 +316,7 @@ pub fn EventQueue.save(edit self, edit buffer: [u8], offset: Int) -> Int fails N
   if not 0 <= offset <= buffer.size - size { fail NoRoom { size, offset } }
   save_state.save(edit @deadlines, @now, u32(@events.size), edit buffer[offset..])
   if @pauses.is_used {
+    proof save_state.paused_timers_fit((old @deadlines).turns(), @pauses.cycles_left)
     save_state.add_paused(@pauses.cycles_left, edit buffer[offset..])
   }
 
@@ -337,6 +362,16 @@ pub spec fn EventQueue.event_of(self, timer: Timer) -> Event? { @events.get(time
 // What `cycles_until` returns, but for any timer at all.
 pub spec fn EventQueue.wait_of(self, timer: Timer) -> Int? { (try @turn_of(timer)).wait(@now) }
 
+// What `paused_cycles_left` returns, but for any timer at all.
+pub spec fn EventQueue.pause_of(self, timer: Timer) -> Int? {
+  left = try @pauses.cycles_left.get(timer.index)
+  Int(try left)
+}
+
+pub spec fn EventQueue.is_idle(self, timer: Timer) -> Bool {
+  @wait_of(timer) is none and @pause_of(timer) is none
+}
+
 // Both timers are pending, and `a` will fire first.
 pub spec fn EventQueue.is_before(self, a: Timer, b: Timer) -> Bool {
   @turn_of(a) is some(first) and @turn_of(b) is some(second) and first.is_before(second, @now)
@@ -348,8 +383,8 @@ pub spec fn EventQueue.is_next(self, timer: Timer) -> Bool {
   }
 }
 
-// Every timer but `changed` has the event and the deadline that it had `cycles` ago, and they're in
-// the same order.
+// Every timer but `changed` has the event, and the deadline or the pause, that it had `cycles` ago,
+// and they're in the same order.
 pub spec fn EventQueue.keeps_others(
   self,
   changed: Timer?,
@@ -359,6 +394,7 @@ pub spec fn EventQueue.keeps_others(
   (every timer: Timer {
     if timer != changed {
       identical(@event_of(timer), before.event_of(timer))
+        and @pause_of(timer) == before.pause_of(timer)
         and if before.wait_of(timer) is some(wait) {
           @wait_of(timer) == wait - cycles
         } else {
@@ -381,6 +417,7 @@ pub spec fn EventQueue.has_scheduled(
   before: EventQueue<Event>,
 ) -> Bool {
   @wait_of(timer) == delay
+    and @pause_of(timer) is none
     and identical(@events, before.events)
     and @keeps_others(timer, before, 0)
     and @pending_count() == before.pending_count() + Int(before.wait_of(timer) is none)
@@ -397,10 +434,18 @@ pub spec fn EventQueue.has_made_idle(
   before: EventQueue<Event>,
   cycles: Int,
 ) -> Bool {
-  @wait_of(timer) is none
+  @is_idle(timer)
     and identical(@events, before.events)
     and @keeps_others(timer, before, cycles)
     and @pending_count() == before.pending_count() - Int(before.wait_of(timer) is not none)
+}
+
+pub spec fn EventQueue.has_paused(self, timer: Timer, before: EventQueue<Event>) -> Bool {
+  @wait_of(timer) is none
+    and @pause_of(timer) == before.wait_of(timer)
+    and identical(@events, before.events)
+    and @keeps_others(timer, before, 0)
+    and @pending_count() == before.pending_count() - 1
 }
 
 pub spec fn EventQueue.has_fired(
@@ -426,9 +471,13 @@ pub spec fn EventQueue.refusal_of(self, buffer: [u8], offset: Int) -> LoadError?
   save_state.refusal(buffer[offset..], @timer_count())
 }
 
+pub spec fn EventQueue.matches(self, state: [u8]) -> Bool {
+  @matches_pending(state) and @matches_paused(state)
+}
+
 // The queue has the state's counter, and just the timers that it lists are pending, with those
 // waits and in that order.
-pub spec fn EventQueue.matches(self, state: [u8]) -> Bool {
+pub spec fn EventQueue.matches_pending(self, state: [u8]) -> Bool {
   entries = entries_in(state)
   @now == counter_in(state)
     and @pending_count() == entries.size
@@ -439,6 +488,15 @@ pub spec fn EventQueue.matches(self, state: [u8]) -> Bool {
       @wait_of(numbered(entry.timer)) == entry.wait and every earlier in 0..at {
         @is_before(numbered(entries[earlier].timer), numbered(entry.timer))
       }
+    }
+}
+
+// Just the timers that the state lists as paused are so, with those cycles left.
+pub spec fn EventQueue.matches_paused(self, state: [u8]) -> Bool {
+  entries = paused_in(state)
+  (every entry in entries { @pause_of(numbered(entry.timer)) == entry.wait })
+    and every timer: Timer {
+      @pause_of(timer) is none or any entry in entries { entry.timer == timer.number() }
     }
 }
 

@@ -9,6 +9,7 @@ pub type Pauses {
   // scheduling, which costs up to 6%.
   pub readonly is_used: Bool = false,
 }
+  claim @is_used or every left in @cycles_left { left is none }
 
 internal fn Pauses.new() -> Pauses { Pauses {} }
 

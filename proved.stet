@@ -2,28 +2,48 @@
 // its proofs, and has no "pub module" line, so the package's users can't import it.
 
 import ./eventqueue { EventQueue, LoadError, NoRoom, OutOfRange, Timer, numbered }
-import ./save_state { counter_in, entries_in, same_contents_mean_same_bytes }
+import ./save_state {
+  are_by_number, counter_in, entries_in, paused_in, same_contents_mean_same_bytes,
+}
 
 // It's as unlike an Int as an event can be, so that the queue's claims are proved for a second
 // type.
 pub type Event = interrupt | sample(F64) | blit([u8; 4])
 
 spec data Pending { timer: Timer, cycle: Int }
+spec data Paused { timer: Timer, left: Int }
 
 // The model in SPEC.md: a list in the order of scheduling, with a clock that never wraps.
-spec data PlainList { now: Int, events: List<Event>, pending: List<Pending> }
+spec data PlainList { now: Int, events: List<Event>, pending: List<Pending>, paused: List<Paused> }
 
 spec fn PlainList.find(self, timer: Timer) -> Int? {
   @pending.find_where(entry => entry.timer == timer)
 }
 
+spec fn PlainList.pause_of(self, timer: Timer) -> Int? {
+  @paused[try @paused.find_where(entry => entry.timer == timer)].left
+}
+
 spec fn PlainList.cancel(self, timer: Timer) -> PlainList {
-  at = @find(timer) else return self
-  PlainList { ..self, pending: @pending.without(at) }
+  paused = @paused.filter(entry => entry.timer != timer)
+  at = @find(timer) else return PlainList { ..self, paused }
+  PlainList { ..self, pending: @pending.without(at), paused }
 }
 
 spec fn PlainList.schedule(self, timer: Timer, cycle: Int) -> PlainList {
-  PlainList { ..self, pending: @cancel(timer).pending + [Pending { timer, cycle }] }
+  others = @cancel(timer)
+  PlainList { ..others, pending: others.pending + [Pending { timer, cycle }] }
+}
+
+spec fn PlainList.pause(self, timer: Timer) -> PlainList {
+  at = @find(timer) else return self
+  left = @pending[at].cycle - @now
+  PlainList { ..self, pending: @pending.without(at), paused: @paused + [Paused { timer, left }] }
+}
+
+spec fn PlainList.resume(self, timer: Timer) -> PlainList {
+  left = @pause_of(timer) else return self
+  @schedule(timer, @now + left)
 }
 
 // Scans from the start, so the first of a tie wins.
@@ -55,7 +75,8 @@ spec fn PlainList.load(self, state: [u8]) -> PlainList {
   now = Int(counter_in(state))
   pending = entries_in(state)
     .map(entry => Pending { timer: numbered(entry.timer), cycle: now + entry.wait })
-  PlainList { ..self, now, pending }
+  paused = paused_in(state).map(entry => Paused { timer: numbered(entry.timer), left: entry.wait })
+  PlainList { ..self, now, pending, paused }
 }
 
 // A queue, and a plain list that has been given the same calls. Each method claims that their
@@ -74,6 +95,7 @@ spec fn agree(queue: EventQueue<Event>, list: PlainList) -> Bool {
       identical(queue.event_of(timer), list.events.get(timer.number()))
     })
     and (every timer: Timer { queue.wait_of(timer) is none or list.find(timer) is not none })
+    and pauses_agree(queue, list.paused)
     and every at, entry in list.pending {
       queue.wait_of(entry.timer) == entry.cycle - list.now and every before in 0..at {
         older = list.pending[before]
@@ -82,6 +104,12 @@ spec fn agree(queue: EventQueue<Event>, list: PlainList) -> Bool {
           and queue.is_before(entry.timer, older.timer) == (older.cycle > entry.cycle)
       }
     }
+}
+
+spec fn pauses_agree(queue: EventQueue<Event>, paused: [Paused]) -> Bool {
+  (every entry in paused { queue.pause_of(entry.timer) == entry.left }) and every timer: Timer {
+    queue.pause_of(timer) is none or any entry in paused { entry.timer == timer }
+  }
 }
 
 proof fn scheduling_agrees(
@@ -108,12 +136,12 @@ proof fn scheduling_agrees(
 }
 
 pub fn Pair.new(start: u32) -> Pair {
-  claim identical(result.list, PlainList { now: start, events: [], pending: [] })
+  claim identical(result.list, PlainList { now: start, events: [], pending: [], paused: [] })
   claim never panics
 
   Pair {
     queue: EventQueue<Event>.new(start),
-    list: proof_only(PlainList { now: start, events: [], pending: [] }),
+    list: proof_only(PlainList { now: start, events: [], pending: [], paused: [] }),
   }
 }
 
@@ -159,6 +187,30 @@ pub fn Pair.cancel(edit self, timer: Timer) -> Bool {
   was_pending
 }
 
+pub fn Pair.pause(edit self, timer: Timer) -> Bool {
+  proved require timer.number() < @list.events.size
+  claim result == ((old @list).find(timer) is not none)
+  claim never panics
+
+  was_pending = @queue.pause(timer)
+  @list = proof_only(@list.pause(timer))
+  was_pending
+}
+
+pub fn Pair.resume(edit self, timer: Timer) -> Bool {
+  proved require timer.number() < @list.events.size
+  claim result == ((old @list).pause_of(timer) is not none)
+  claim never panics
+
+  was_paused = @queue.resume(timer)
+  if was_paused {
+    proof scheduling_agrees(@queue, old @queue, @list, timer, @list.pause_of(timer) else 0)
+  }
+
+  @list = proof_only(@list.resume(timer))
+  was_paused
+}
+
 pub fn Pair.advance(edit self, edit cycles: Int) -> Event? {
   spec end = (old @list).now + old cycles
 
@@ -187,6 +239,14 @@ pub fn Pair.cycles_until(self, timer: Timer) -> Int? {
   }
 
   @queue.cycles_until(timer)
+}
+
+pub fn Pair.paused_cycles_left(self, timer: Timer) -> Int? {
+  proved require timer.number() < @list.events.size
+  claim result == @list.pause_of(timer)
+  claim never panics
+
+  @queue.paused_cycles_left(timer)
 }
 
 pub fn Pair.cycles_until_next(self) -> Int? {
@@ -255,6 +315,7 @@ proof fn loading_agrees(
   claim agree(queue, PlainList { ..list, events })
 
   prove every timer: Timer { queue.wait_of(timer) == saver.wait_of(timer) }
+  prove every timer: Timer { queue.pause_of(timer) == saver.pause_of(timer) }
   prove every a: Timer {
     every b: Timer { queue.is_before(a, b) == saver.is_before(a, b) }
   }
@@ -275,6 +336,7 @@ pub fn save_both(
   _ = a.save(edit a_state, 0)
   _ = b.save(edit b_state, 0)
   proof in_step_means_same_entries(a, b, a_state, b_state, a.pending_count())
+  proof in_step_means_same_paused(a, b, a_state, b_state)
   proof same_contents_mean_same_bytes(a_state, b_state, a.timer_count())
 }
 
@@ -282,6 +344,7 @@ spec fn are_in_step(a: EventQueue<Event>, b: EventQueue<Event>) -> Bool {
   a.now == b.now
     and a.timer_count() == b.timer_count()
     and (every timer: Timer { a.wait_of(timer) == b.wait_of(timer) })
+    and (every timer: Timer { a.pause_of(timer) == b.pause_of(timer) })
     and every first: Timer {
       every second: Timer { a.is_before(first, second) == b.is_before(first, second) }
     }
@@ -294,7 +357,7 @@ proof fn in_step_means_same_entries(
   b_state: [u8],
   count: Int,
 ) {
-  require are_in_step(a, b), a.matches(a_state), b.matches(b_state)
+  require are_in_step(a, b), a.matches_pending(a_state), b.matches_pending(b_state)
   require 0 <= count <= entries_in(a_state).size
   decreases count
   claim entries_in(a_state).size == entries_in(b_state).size
@@ -309,6 +372,19 @@ proof fn in_step_means_same_entries(
     // If the timers differed, each queue would put its own first, but they have the same order.
     prove (x == y or a.is_before(x, y)) and (x == y or b.is_before(y, x))
   }
+}
+
+proof fn in_step_means_same_paused(
+  a: EventQueue<Event>,
+  b: EventQueue<Event>,
+  a_state: [u8],
+  b_state: [u8],
+) {
+  require are_in_step(a, b), a.matches_paused(a_state), b.matches_paused(b_state)
+  require are_by_number(paused_in(a_state)), are_by_number(paused_in(b_state))
+  claim paused_in(a_state) == paused_in(b_state)
+
+  save_state.one_order_by_number(paused_in(a_state), paused_in(b_state))
 }
 
 // The harms, stated without the list or any order: an event that's early, late, lost or doubled,

@@ -52,8 +52,8 @@ const entry_size = 8
 internal fn size_for(entries: u32) -> Size { header_size + entry_size * Int(entries) }
 
 fn read_entry(state: [u8], number: u32) -> Entry {
-  proved require number < entries_in(state).size, size_for(number) + entry_size <= state.size
-  claim result == entries_in(state)[number]
+  proved require size_for(number) + entry_size <= state.size
+  claim result == entry_in(state, number)
   claim never panics
 
   at = size_for(number)
@@ -61,8 +61,13 @@ fn read_entry(state: [u8], number: u32) -> Entry {
 }
 
 fn write_entry(edit state: [u8], number: u32, entry: Entry) {
-  proved require number < entries_in(state).size, size_for(number) + entry_size <= state.size
-  claim entries_in(state) == entries_in(old state).with_item_at(number, entry)
+  proved require size_for(number) + entry_size <= state.size
+  claim entry_in(state, number) == entry
+  claim every earlier in 0..number { entry_in(state, earlier) == entry_in(old state, earlier) }
+  claim if number < entries_in(old state).size {
+    entries_in(state) == entries_in(old state).with_item_at(number, entry)
+  }
+
   claim differs_only_in(state, old state, size_for(number), size_for(number) + entry_size)
   claim never panics
 
@@ -79,7 +84,7 @@ internal fn save(edit deadlines: Deadlines, now: u32, timer_count: u32, edit sta
   proved require deadlines.is_valid(now), deadlines.turns().size == timer_count
   proved require size_for(timer_count) <= state.size
   claim deadlines.is_valid(now) and is_renumbering(deadlines.turns(), all)
-  claim refusal(state, timer_count) is none
+  claim refusal(state, timer_count) is none and paused_in(state).size == 0
   claim counter_in(state) == now and timer_count_in(state) == timer_count
   claim is_listing(entries_in(state), all, now)
   claim differs_only_in(state, old state, 0, size_for(timer_count))
@@ -164,6 +169,7 @@ fn are_entries_intact(state: [u8], pending: u32, timer_count: u32, edit seen: [B
   proved require pending == entries.size, size_for(pending) <= state.size, timer_count <= seen.size
   proved require every is_seen in seen { not is_seen }
   claim result == are_possible(entries, timer_count)
+  claim if result { marks_the_timers(seen, entries) }
   claim never panics
   claim terminates
 
@@ -259,7 +265,11 @@ spec fn entry_in(state: [u8], number: Int) -> Entry {
 }
 
 spec fn has_magic(state: [u8]) -> Bool {
-  state.size >= 4 and state[0] == 'E' and state[1] == 'V' and state[2] == 'Q' and state[3] == '1'
+  state.size >= 4
+    and state[0] == 'E'
+    and state[1] == 'V'
+    and state[2] == 'Q'
+    and state[3] is '1' | '2'
 }
 
 // Why a queue with this many timers can't load the state, or none if it can.
@@ -271,12 +281,16 @@ pub spec fn refusal(state: [u8], timer_count: Int) -> LoadError? {
 }
 
 spec fn is_undamaged(state: [u8]) -> Bool {
-  is_padded(state) and are_possible(entries_in(state), timer_count_in(state))
+  is_padded(state, entries_in(state).size + paused_in(state).size)
+    and are_possible(entries_in(state), timer_count_in(state))
+    and can_be_paused(paused_in(state), entries_in(state), timer_count_in(state))
+    and (state.get(3) == '2') == (paused_in(state).size > 0)
 }
 
-spec fn is_padded(state: [u8]) -> Bool {
-  end = 16 + 8 * entries_in(state).size
-  end <= size_of(state) <= state.size and every at in end..size_of(state) { state[at] == 0 }
+// There are only zeros after this many entries.
+spec fn is_padded(state: [u8], listed: Int) -> Bool {
+  end = 16 + 8 * listed
+  0 <= end <= size_of(state) <= state.size and every at in end..size_of(state) { state[at] == 0 }
 }
 
 spec fn are_possible(entries: [Entry], timer_count: Int) -> Bool {

@@ -5,10 +5,11 @@ part of save_state
 // All of the state is right but its entries.
 spec fn has_frame(state: [u8], now: u32, timer_count: Int, pending: Int) -> Bool {
   has_magic(state)
+    and state[3] == '1'
     and counter_in(state) == now
     and timer_count_in(state) == timer_count
     and entries_in(state).size == pending
-    and is_padded(state)
+    and is_padded(state, pending)
 }
 
 // The earliest of `all` have been listed, in order, and the rest are `left`.
@@ -61,14 +62,62 @@ proof fn one_listing_means_one_order(entries: [Entry], a: [Turn?], b: [Turn?], n
   claim is_renumbering(a, b)
 }
 
+spec fn marks_the_timers(marks: [Bool], entries: [Entry]) -> Bool {
+  every timer in 0..marks.size {
+    marks[timer] == any entry in entries { entry.timer == timer }
+  }
+}
+
+spec fn paused_count(cycles_left: [Delay?]) -> Int { cycles_left.count(left => left is not none) }
+
+// No timer is both pending and paused, so the padding has room for those that are paused.
+internal proof fn paused_timers_fit(turns: [Turn?], cycles_left: [Delay?]) {
+  require cycles_left.size == turns.size
+  require every timer in 0..turns.size { cycles_left[timer] is none or turns[timer] is none }
+  claim pending_count(turns) + paused_count(cycles_left) <= turns.size
+
+  if turns.size > 0 {
+    paused_timers_fit(turns[..turns.size - 1], cycles_left[..turns.size - 1])
+  }
+}
+
+proof fn padding_ends_the_paused(state: [u8], paused: [Entry]) {
+  require has_marked(state, entries_in(state).size, paused)
+  require is_padded(state, entries_in(state).size + paused.size)
+  claim paused_in(state) == paused
+}
+
+internal proof fn one_order_by_number(a: [Entry], b: [Entry]) {
+  require are_by_number(a), are_by_number(b)
+  require (every entry in a { b.has(entry) }), every entry in b { a.has(entry) }
+  decreases a.size
+  claim a == b
+
+  if a.size > 0 {
+    // Both end with the highest number.
+    prove b.has(a[a.size - 1]) and a.has(b[b.size - 1])
+    prove a[a.size - 1] == b[b.size - 1]
+    one_order_by_number(a[..a.size - 1], b[..b.size - 1])
+  } else {
+    prove b.size == 0 or a.has(b[0])
+  }
+}
+
 // The format has no slack, so what a state says decides every byte of it.
 internal proof fn same_contents_mean_same_bytes(a: [u8], b: [u8], timer_count: Int) {
   require refusal(a, timer_count) is none, refusal(b, timer_count) is none
   require a.size == size_of(a), b.size == size_of(b), a.size == b.size
   require counter_in(a) == counter_in(b), entries_in(a) == entries_in(b)
+  require paused_in(a) == paused_in(b)
   claim a == b
 
-  end = 16 + 8 * entries_in(a).size
+  pending = entries_in(a).size
+  listed = pending + paused_in(a).size
+  prove every number in 0..listed { entry_in(a, number) == entry_in(b, number) } by {
+    prove number < pending or paused_in(a)[number - pending] == paused_in(b)[number - pending]
+  }
+
+  end = 16 + 8 * listed
   prove every at in 4..end { a[at] == b[at] } by {
     prove at < 16 or entry_in(a, (at - 16) / 8) == entry_in(b, (at - 16) / 8)
   }
