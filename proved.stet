@@ -388,39 +388,52 @@ proof fn in_step_means_same_paused(
 }
 
 // The harms, stated without the list or any order: an event that's early, late, lost or doubled,
-// or that fires once it's been canceled.
+// or that fires while it's paused or once it's been canceled.
 
 pub type Call =
   | add_timer(Int)
   | schedule_in(Timer, Int)
   | schedule_at(Timer, u32)
   | cancel(Timer)
+  | pause(Timer)
+  | resume(Timer)
   | advance(Size)
   | save(Int)
 
-// The cycles that have passed, and how many had each time that the watched event fired.
-spec data Log { elapsed: Int, firings: List<Int> }
+// What a caller has seen of the watched event.
+spec data Log {
+  // Whether the caller has paused it, and not resumed it since. This doesn't ask the queue.
+  is_paused: Bool,
+  // The cycles that have passed while it wasn't paused.
+  elapsed: Int,
+  // What `elapsed` was each time that it fired.
+  firings: List<Int>,
+  fired_while_paused: Bool,
+}
 
 // No other timer has this event, so the event shows which one has fired.
 spec fn has_own_event(queue: EventQueue<Int>, timer: Timer, event: Int) -> Bool {
   every other: Timer { (queue.event_of(other) == event) == (other == timer) }
 }
 
+// Any timer may be paused or resumed, including the watched one.
 spec fn leaves_alone(call: Call, timer: Timer, event: Int) -> Bool {
   match call {
     :add_timer(other) => other != event
     :schedule_in(other, _) | :schedule_at(other, _) | :cancel(other) => other != timer
-    :advance(_) | :save(_) => true
+    :pause(_) | :resume(_) | :advance(_) | :save(_) => true
   }
 }
 
 // An event that was set for `delay` has fired once, on that cycle, or is still waiting for it.
-spec fn is_on_time(log: Log, delay: Int, wait: Int?) -> Bool {
-  if wait is some(left) {
-    log.firings == [] and left >= 0 and log.elapsed + left == delay
-  } else {
-    log.firings == [delay]
-  }
+spec fn is_on_time(log: Log, delay: Int, queue: EventQueue<Int>, timer: Timer) -> Bool {
+  wait = if log.is_paused { queue.pause_of(timer) } else { queue.wait_of(timer) }
+  not log.fired_while_paused
+    and if wait is some(left) {
+      log.firings == [] and left >= 0 and log.elapsed + left == delay
+    } else {
+      log.firings == [delay] and queue.is_idle(timer)
+    }
 }
 
 pub fn schedule_then_call(
@@ -432,7 +445,7 @@ pub fn schedule_then_call(
 ) -> ProofOnly<Log> fails OutOfRange {
   proved require has_own_event(queue, timer, event)
   proved require every call in calls { leaves_alone(call, timer, event) }
-  claim if succeeds { is_on_time(result, delay, queue.wait_of(timer)) }
+  claim if succeeds { is_on_time(result, delay, queue, timer) }
 
   queue.schedule_in(timer, delay)
   watch(edit queue, proof_only(timer), event, calls)
@@ -446,7 +459,7 @@ pub fn cancel_then_call(
 ) -> ProofOnly<Log> {
   proved require has_own_event(queue, timer, event)
   proved require every call in calls { leaves_alone(call, timer, event) }
-  claim result.firings == [] and queue.wait_of(timer) is none
+  claim result.firings == [] and queue.is_idle(timer)
 
   _ = queue.cancel(timer)
   watch(edit queue, proof_only(timer), event, calls)
@@ -458,23 +471,29 @@ fn watch(
   event: Int,
   calls: [Call],
 ) -> ProofOnly<Log> {
-  spec first_wait = (old queue).wait_of(timer)
+  spec first_wait = (old queue).wait_of(timer) else (old queue).pause_of(timer)
 
   proved require has_own_event(queue, timer, event)
   proved require every call in calls { leaves_alone(call, timer, event) }
   claim if first_wait is some(delay) {
-    is_on_time(result, delay, queue.wait_of(timer))
+    is_on_time(result, delay, queue, timer)
   } else {
-    result.firings == [] and queue.wait_of(timer) is none
+    result.firings == [] and queue.is_idle(timer)
   }
 
-  spec var log = Log { elapsed: 0, firings: [] }
+  spec var log = Log {
+    is_paused: queue.pause_of(timer) is not none,
+    elapsed: 0,
+    firings: [],
+    fired_while_paused: false,
+  }
+
   for call in calls {
     invariant has_own_event(queue, timer, event)
     invariant if first_wait is some(delay) {
-      is_on_time(log, delay, queue.wait_of(timer))
+      is_on_time(log, delay, queue, timer)
     } else {
-      log.firings == [] and queue.wait_of(timer) is none
+      log.firings == [] and queue.is_idle(timer)
     }
 
     match call {
@@ -482,6 +501,14 @@ fn watch(
       :schedule_in(other, delay) => queue.schedule_in(other, delay) catch _ {}
       :schedule_at(other, cycle) => queue.schedule_at(other, cycle) catch _ {}
       :cancel(other) => _ = queue.cancel(other)
+      :pause(other) => {
+        _ = queue.pause(other)
+        spec log.is_paused = log.is_paused or other == timer
+      }
+      :resume(other) => {
+        _ = queue.resume(other)
+        spec log.is_paused = log.is_paused and other != timer
+      }
       :save(offset) => {
         var buffer = List.filled(queue.save_size(), u8(0))
         _ = queue.save(edit buffer, offset) catch _ { continue }
@@ -489,7 +516,8 @@ fn watch(
       :advance(cycles) => {
         var left: Int = cycles
         fired = queue.advance(edit left)
-        spec log.elapsed += cycles - left
+        spec log.elapsed += if log.is_paused { 0 } else { cycles - left }
+        spec log.fired_while_paused = log.fired_while_paused or (log.is_paused and fired == event)
         spec log.firings += if fired == event { [log.elapsed] } else { [] }
       }
     }
