@@ -135,6 +135,20 @@ proof fn scheduling_agrees(
   }
 }
 
+proof fn ending_a_pause_agrees(
+  queue: EventQueue<Event>,
+  before: EventQueue<Event>,
+  list: PlainList,
+  timer: Timer,
+) {
+  require pauses_agree(before, list.paused), queue.pause_of(timer) is none
+  require every other: Timer {
+    other == timer or queue.pause_of(other) == before.pause_of(other)
+  }
+
+  claim pauses_agree(queue, list.cancel(timer).paused)
+}
+
 pub fn Pair.new(start: u32) -> Pair {
   claim identical(result.list, PlainList { now: start, events: [], pending: [], paused: [] })
   claim never panics
@@ -183,6 +197,13 @@ pub fn Pair.cancel(edit self, timer: Timer) -> Bool {
   claim never panics
 
   was_pending = @queue.cancel(timer)
+
+  // The other timers are still listed, whether they're paused or pending. It's slow without these.
+  proof ending_a_pause_agrees(@queue, old @queue, @list, timer)
+  prove every other: Timer {
+    @queue.wait_of(other) is none or @list.cancel(timer).find(other) is not none
+  }
+
   @list = proof_only(@list.cancel(timer))
   was_pending
 }
