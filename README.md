@@ -1,8 +1,8 @@
 # eventqueue
 
 Keeps an emulator's events in exact order, on a 32-bit cycle counter that can safely wrap. It's a
-four-ary heap of deadlines, with an index of where each one sits, so an event is moved or canceled
-in place. It can be saved as bytes and loaded again. Nothing is allocated after setup.
+four-ary heap of deadlines, with an index of where each one sits, so an event is moved, paused or
+canceled in place. It can be saved as bytes and loaded again. Nothing is allocated after setup.
 
 ## Using it
 Add the package to your project with `stet add PATH/TO/THIS/FOLDER handheld/eventqueue`. Give the
@@ -38,9 +38,12 @@ scheduled first.
 | `schedule_in(timer, delay)` | Sets the timer to fire `delay` cycles from now. If it was pending, it's moved, and counts as newly added. |
 | `schedule_at(timer, cycle)` | The same, for when the counter next reads `cycle`. |
 | `cancel(timer)` | Makes the timer idle, and says whether it was pending. |
+| `pause(timer)` | Stops a pending timer, and keeps the cycles that it has left. Says whether it did. |
+| `resume(timer)` | Makes a paused timer due that many cycles from now, as if newly scheduled. Says whether it did. |
 | `advance(edit cycles)` | Runs the clock to the next event and returns it, or returns none once the cycles are spent. It takes what it spent off `cycles`. |
 | `now` | The counter. While you handle an event, it's that event's exact cycle. |
-| `cycles_until(timer)` | How far off the timer is, or none if it's idle. |
+| `cycles_until(timer)` | How far off the timer is, or none if it's idle or paused. |
+| `paused_cycles_left(timer)` | The cycles that a paused timer has left, or none for any other. |
 | `cycles_until_next()` | How long a processor can run before anything is due, or none if nothing is pending. |
 | `pending_count()` | How many timers are pending. |
 | `save_size()` | How many bytes a state takes, which is 16, and 8 for each timer. |
@@ -48,9 +51,12 @@ scheduled first.
 | `load(buffer, offset)` | Takes on the state that's at `offset`, and returns the offset just after it. |
 
 - A deadline has to be 0 to `max_delay` (2^31 - 1) cycles ahead. Otherwise the call fails with
-  `OutOfRange`, and the timer keeps any deadline that it had.
+  `OutOfRange`, and the timer keeps any deadline or pause that it had.
 - A timer has one deadline at most, and is idle again once it fires. Add one for each event that
   can be pending at the same time.
+- A paused timer isn't pending, so it doesn't fire or hold back the clock, even with 0 cycles left.
+  Scheduling it ends the pause. So does canceling it, which says that it wasn't pending.
+- Pausing a timer that isn't pending changes nothing, and nor does resuming one that isn't paused.
 - A timer is a plain number, from 0 in the order of adding, and is tied to no queue. In another
   queue, or a copy, it names the timer with that number, and the call panics if there's none.
 
@@ -58,8 +64,8 @@ demo/ has a processor, a sound chip and a blitter that share a queue across a wr
 `stet build demo/main.stet -o tmp/demo`, and run `tmp/demo` to see each event and the final screen.
 
 ## Saving and loading
-A state holds the counter, the deadlines and their order, but not the events. So add the same timers
-in the same order before you load, and add any new ones after those.
+A state holds the counter, the deadlines, their order and the paused timers, but not the events. So
+add the same timers in the same order before you load, and add any new ones after those.
 
 ```stet
 import handheld/eventqueue { EventQueue, Timer }
@@ -106,41 +112,46 @@ limits files, `stet needs src/main.stet --fix` adds game.state to it.
   answers, but it rearranges the heap, so it needs a queue that you can edit.
 - If the offset is negative or the state doesn't fit there, `save` fails with `NoRoom`, and writes
   nothing.
-- Two queues with the same counter, number of timers, deadlines and firing order save the same
-  bytes. So comparing those shows whether two machines' queues are in step.
-- Loading forgets whatever was pending, and may turn the clock back. Each timer keeps its own event,
-  and any that the state doesn't have become idle. What you schedule afterward goes behind the
-  loaded events that it ties with.
+- Two queues with the same counter, number of timers, deadlines, firing order and pauses save the
+  same bytes. So comparing those shows whether two machines' queues are in step.
+- Loading forgets whatever was pending or paused, and may turn the clock back. Each timer keeps its
+  own event, and any that the state doesn't have become idle. What you schedule or resume afterward
+  goes behind the loaded events that it ties with.
 
 A refused load changes nothing. It fails with the first `LoadError` that applies:
 
 | Reason | When |
 |-|-|
-| `:not_a_save_state` | EVQ1 isn't at the offset, or the offset is outside the buffer. |
+| `:not_a_save_state` | Neither EVQ1 nor EVQ2 is at the offset, or the offset is outside the buffer. |
 | `:cut_short` | From the offset, there are fewer than 16 bytes, or fewer than the state's own number of timers calls for. |
 | `:too_many_timers` | It has more timers than this queue. |
-| `:damaged` | It has more pending than timers, a timer that's listed twice or isn't below its own number of timers, a wait of 2^31 or more, a wait shorter than the one before, or padding that isn't zero. |
+| `:damaged` | It has more pending than timers, a timer that's listed twice or isn't below its own number of timers, a wait of 2^31 or more, a wait shorter than the one before, or padding that isn't zero. Or it's EVQ2, and its paused timers are out of order, or there are none. |
 
 ### The format
-Every number is unsigned, 32 bits and little-endian. With T timers, of which P are pending:
+Every number is unsigned, 32 bits and little-endian. With T timers, of which P are pending and Q
+are paused:
 
 | Offset | Bytes | What's there |
 |-|-|-|
-| 0 | 4 | The ASCII letters `EVQ1` |
+| 0 | 4 | The ASCII letters `EVQ1` if Q is 0, and otherwise `EVQ2` |
 | 4 | 4 | The counter |
 | 8 | 4 | T |
 | 12 | 4 | P |
 | 16 | 8P | For each pending timer, in firing order: its number, and then its cycles until due |
-| 16 + 8P | 8(T - P) | Zeros |
+| 16 + 8P | 8Q | For each paused timer, from the lowest number: its number, and then 2^31 plus its cycles left |
+| 16 + 8(P + Q) | 8(T - P - Q) | Zeros |
+
+A build from before timers could be paused reads and writes the same EVQ1, and refuses EVQ2 as not a
+save state.
 
 There's no checksum, so damage that leaves a possible state goes unnoticed.
 
 ## Speed
-Scheduling, canceling and firing take O(log n) time. A queue is fastest with up to 90 timers,
-pending or not. Its heap then has a fixed shape, which is put in order with few branches, and the
-six earliest events wait in a line above the root (small_heap.stet). The 91st timer moves them all
-to a heap that grows (heap.stet), where a firing takes about twice as long. The answers are the
-same.
+Scheduling, canceling, pausing, resuming and firing take O(log n) time. A queue is fastest with up
+to 90 timers, pending or not. Its heap then has a fixed shape, which is put in order with few
+branches, and the six earliest events wait in a line above the root (small_heap.stet). The 91st
+timer moves them all to a heap that grows (heap.stet), where a firing takes about twice as long. The
+answers are the same.
 
 | Load, on one core of a 2.4 GHz Xeon | Firings | Time |
 |-|-|-|
@@ -151,7 +162,7 @@ To time those and some other loads, run `stet build bench/main.stet -o tmp/bench
 
 - Saving and loading take O(n log n) time. With a million timers pending, a save takes about 0.3 s,
   and a load under 0.1 s. Both count as scheduling each pending timer once.
-- A queue takes about 900 bytes, a list of its events, and a byte for each timer. Past 90 timers, it
+- A queue takes about 900 bytes, a list of its events, and 6 bytes for each timer. Past 90 timers, it
   takes another 16 bytes for each. Its lists grow by doubling.
 - For speed, each call of `schedule_in`, `schedule_at` and `advance` is inlined. If you have a great
   many that seldom run, put them behind one function of your own, to keep your program small.
@@ -164,15 +175,18 @@ These hold for any sequence of calls, with any number of timers, however often t
 They cover both heaps, the move from one to the other, and the rare passes over a whole heap.
 - **The queue gives the same answers as a plain list with an unbounded clock,** which is kept in the
   order of scheduling and scanned from the start. So events fire in the order of their deadlines,
-  a tie goes to the one that was scheduled first, and a rescheduled one counts as new. A save leaves
-  that list alone, and a load replaces it with the state's entries.
+  a tie goes to the one that was scheduled first, and a rescheduled or resumed one counts as new. A
+  save leaves that list alone, and a load replaces it with the state's entries.
 - **An event that you schedule fires once, on exactly its cycle.** Until then it's pending and the
   clock doesn't pass it, whatever you do with other timers. One that you cancel doesn't fire until
   you schedule it again. Both hold until you load a state.
+- **A paused timer never fires, and keeps its cycles however long the clock runs.** One that you
+  only pause and resume, however often, fires once, when it has been pending for exactly its delay.
+  These also hold until you load a state.
 - **A queue that loads a state goes on as the one that saved it would,** apart from having its own
   events. A queue with at least as many timers always accepts it.
-- **Two queues with the same counter, number of timers, deadlines and firing order save the same
-  bytes.**
+- **Two queues with the same counter, number of timers, deadlines, firing order and pauses save the
+  same bytes.**
 - A save is refused exactly when it doesn't fit. Otherwise it writes the format above, and no byte
   outside the state. A load is refused exactly as the table above says, and otherwise takes on just
   what the bytes say. Both return the offset after the state, and a refusal changes nothing.
@@ -180,24 +194,28 @@ They cover both heaps, the move from one to the other, and the rare passes over 
   and holds the delay that was asked for. `schedule_at` takes its cycle to be the next time that the
   counter reads it, so one in the past is refused if it's up to 2^31 cycles back. An older one may
   pass as a future one.
-- Scheduling, canceling, firing or adding a timer leaves the other timers' events, deadlines and
-  order alone. Apart from `load`, only `advance` moves the clock, by exactly the cycles that it
-  spends.
-- `cycles_until`, `cycles_until_next`, `pending_count`, `save_size` and the result of `cancel` are
-  exact.
+- Scheduling, canceling, pausing, resuming, firing or adding a timer leaves the other timers'
+  events, deadlines, pauses and order alone. Apart from `load`, only `advance` moves the clock, by
+  exactly the cycles that it spends.
+- `cycles_until`, `paused_cycles_left`, `cycles_until_next`, `pending_count`, `save_size` and the
+  results of `cancel`, `pause` and `resume` are exact. A pause or resume that says no changes
+  nothing.
 - No call panics, apart from the three misuses below, so `load` doesn't for any bytes or offset.
-  Adding a timer, scheduling, canceling, advancing, saving and loading always finish.
-- Scheduling, canceling, advancing, saving, loading and the four queries never allocate.
+  Adding a timer, scheduling, canceling, pausing, resuming, advancing, saving and loading always
+  finish.
+- Scheduling, canceling, pausing, resuming, advancing, saving, loading and the five queries never
+  allocate.
 
-The first four are in proved.stet, and the rest are on the calls in eventqueue.stet. turns.stet says
-what a heap means, and save_state.stet what the bytes mean. proofs/ has the invariants and lemmas.
+The first five are in proved.stet, and the rest are on the calls in eventqueue.stet. turns.stet says
+what a heap means, and save_state.stet and saved_pauses.stet what the bytes mean. proofs/ has the
+invariants and lemmas.
 
 ### Where the proofs stop
 - The heaps never see an event, so their proofs don't depend on its type. eventqueue.stet is
   generic. All its claims are checked with a variant that holds a float or an array, and those on
-  the calls that change a queue are checked with Int too. The law that an event fires once uses Int,
-  and the other laws use that variant. Stet proves the queue's claims again for your type if a claim
-  of yours relies on them, which takes most of a minute the first time.
+  the calls that change a queue are checked with Int too. The laws on firing once and on pausing use
+  Int, and the other laws use that variant. Stet proves the queue's claims again for your type if a
+  claim of yours relies on them, which takes most of a minute the first time.
 - To prove that your own calls don't panic, put `claim never panics` on the function that makes
   them. Stet doesn't use the queue's claims for an importer's `must not panic` or `must only panic
   explicitly`, so under those lines it rejects even a correct call.
@@ -215,13 +233,13 @@ the failures and the demo's devices are only tested.
 
 The tests also run the built code, against a second plain list that's written apart from the
 proofs' one.
-- tests/model.tests compares each answer with it, over generated steps with many ties and wraps,
-  and as a queue grows past 90 timers. test/bench_loads.stet compares both of the loads above in
-  full, and test/load.stet another 20 million firings.
+- tests/model.tests compares each answer with it, over generated steps with many ties, pauses and
+  wraps, and as a queue grows past 90 timers. test/bench_loads.stet compares both of the loads above
+  in full, and test/load.stet another 20 million firings.
 - tests/model.tests also compares saved bytes, rewinds, and the answers to damaged states.
   tests/save_state.tests has fixed bytes, which would show a change to the format.
 - test/many_timers.stet compares a million timers' firings with a stable sort, and
-  test/many_saved.stet does so after a save and a load.
+  test/many_saved.stet does so after a save and a load. test/many_paused.stet saves them paused.
 - small_heap.tests compares the two heaps with each other.
 - test/tickets.stet has a tie keep its order through more than 2^32 reschedulings in a large queue,
   and 2^28 in a small one.
