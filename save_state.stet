@@ -227,10 +227,13 @@ fn schedule_entries(edit deadlines: Deadlines, state: [u8]) {
   claim terminates
 
   now = state.load_le32(now_at)
+
+  // With nothing pending, the saved clock is as good as the old one.
   proof idle_suits_any_clock(deadlines, now)
   for number in 0..state.load_le32(pending_count_at) {
-    // Just the entries so far are pending, in their order.
     invariant deadlines.is_valid(now), deadlines.turns().size == timer_count
+
+    // Just the entries so far are pending, in their order.
     invariant is_listing(entries[..number], deadlines.turns(), now)
 
     spec before = deadlines.turns()

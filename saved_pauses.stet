@@ -58,7 +58,6 @@ fn are_paused_intact(state: [u8], pending: u32, timer_count: u32, is_pending: [B
 
   var number = pending, lowest_timer: u32 = 0
   while number < timer_count {
-    invariant pending <= number <= pending + paused.size
     invariant can_be_paused(paused[..number - pending], entries_in(state), timer_count)
     invariant lowest_timer
       == if number == pending { 0 } else { paused[number - pending - 1].timer + 1 }

@@ -96,10 +96,7 @@ internal proof fn one_order_by_number(a: [Entry], b: [Entry]) {
   if a.size > 0 {
     // Both end with the highest number.
     prove b.has(a[a.size - 1]) and a.has(b[b.size - 1])
-    prove a[a.size - 1] == b[b.size - 1]
     one_order_by_number(a[..a.size - 1], b[..b.size - 1])
-  } else {
-    prove b.size == 0 or a.has(b[0])
   }
 }
 
