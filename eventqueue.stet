@@ -60,7 +60,8 @@ pub type EventQueue<Event: Plain> {
     @pauses.cycles_left[index] is none or @deadlines.turns()[index] is none
   }
 
-pub fn EventQueue.new(start: u32 = 0) -> EventQueue<Event> {
+// With this inlined, the compiler can often see that a program never pauses, and drop that test.
+pub inline fn EventQueue.new(start: u32 = 0) -> EventQueue<Event> {
   claim result.now == start and result.pending_count() == 0
   claim result.timer_count() == 0
   claim never panics
