@@ -162,8 +162,9 @@ To time those and some other loads, run `stet build bench/main.stet -o tmp/bench
 
 - Saving and loading take O(n log n) time. With a million timers pending, a save takes about 0.3 s,
   and a load under 0.1 s. Both count as scheduling each pending timer once.
-- Until you pause a timer, scheduling and canceling only test a flag for it. That takes 1 to 2% of
-  the first load's time, and nothing that can be measured in the second.
+- Until you pause a timer, scheduling and canceling only test a flag for it. In both loads above,
+  the compiler sees that nothing is ever paused, and drops the test. Where it can't, as in a program
+  that loads states, the test adds 1 to 2% to their time.
 - A queue takes about 900 bytes, a list of its events, and 6 bytes for each timer. Past 90 timers, it
   takes another 16 bytes for each. Its lists grow by doubling.
 - For speed, each call of `schedule_in`, `schedule_at` and `advance` is inlined. If you have a great

@@ -60,7 +60,8 @@ pub type EventQueue<Event: Plain> {
     @pauses.cycles_left[index] is none or @deadlines.turns()[index] is none
   }
 
-// With this inlined, the compiler can often see that a program never pauses, and drop that test.
+// With this and `cancel` inlined, the compiler can often see that a program never pauses, and drop
+// the test of `Pauses.is_used`.
 pub inline fn EventQueue.new(start: u32 = 0) -> EventQueue<Event> {
   claim result.now == start and result.pending_count() == 0
   claim result.timer_count() == 0
@@ -132,7 +133,7 @@ pub inline fn EventQueue.schedule_at(edit self, timer: Timer, cycle: u32) fails 
 }
 
 // Makes a timer idle, and returns whether it was pending.
-pub fn EventQueue.cancel(edit self, timer: Timer) -> Bool {
+pub inline fn EventQueue.cancel(edit self, timer: Timer) -> Bool {
   require timer.index < @events.size
   claim result == ((old self).cycles_until(timer) is not none)
   claim @cycles_until(timer) is none

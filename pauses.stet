@@ -1,6 +1,5 @@
 // Which timers are paused, and the cycles that each has left. To the heaps, those are just idle.
 
-import hint
 import ./order { Delay }
 
 pub type Pauses {
@@ -23,10 +22,7 @@ internal fn Pauses.set(edit self, timer: u32, left: Delay) {
 }
 
 internal inline fn Pauses.remove(edit self, timer: u32) {
-  if @is_used {
-    hint.cold_path()
-    @cycles_left[timer] = none
-  }
+  if @is_used { @cycles_left[timer] = none }
 }
 
 internal fn Pauses.clear(edit self) {
