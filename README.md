@@ -244,5 +244,6 @@ proofs' one.
 - test/many_timers.stet compares a million timers' firings with a stable sort, and
   test/many_saved.stet does so after a save and a load. test/many_paused.stet saves them paused.
 - small_heap.tests compares the two heaps with each other.
-- test/tickets.stet has a tie keep its order through more than 2^32 reschedulings in a large queue,
-  and 2^28 in a small one.
+- test/tickets.stet has a tie keep its order through more than 2^28 reschedulings in a small queue.
+  `stet run slow/large_tickets.stet` does so through 2^32 in a large one. It can take over a minute,
+  so it's run by hand.

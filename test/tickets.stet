@@ -1,9 +1,10 @@
 // Two events wait through so many reschedulings of a third that the tickets run out, and have to
-// keep their order. A queue of a few timers has 2^24 tickets, and a large one has 2^32.
+// keep their order. A queue of a few timers has 2^24 tickets, and a large one has 2^32, which
+// slow/large_tickets.stet uses up.
 
 import eventqueue { EventQueue }
 
-fn keeps_order(spare_timers: Int, tickets: Int) -> Bool {
+pub fn keeps_order(spare_timers: Int, tickets: Int) -> Bool {
   var queue = EventQueue<Char>.new(0xffff_fff0)
   first = queue.add_timer('a')
   second = queue.add_timer('b')
@@ -22,6 +23,5 @@ fn keeps_order(spare_timers: Int, tickets: Int) -> Bool {
 }
 
 fn main() -> u8 {
-  is_right = keeps_order(0, 1 << 24) and keeps_order(0, 1 << 28) and keeps_order(100, 1 << 32)
-  if is_right { 0 } else { 1 }
+  if keeps_order(0, 1 << 24) and keeps_order(0, 1 << 28) { 0 } else { 1 }
 }
