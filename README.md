@@ -125,7 +125,7 @@ A refused load changes nothing. It fails with the first `LoadError` that applies
 | `:not_a_save_state` | Neither EVQ1 nor EVQ2 is at the offset, or the offset is outside the buffer. |
 | `:cut_short` | From the offset, there are fewer than 16 bytes, or fewer than the state's own number of timers calls for. |
 | `:too_many_timers` | It has more timers than this queue. |
-| `:damaged` | It has more pending than timers, a timer that's listed twice or isn't below its own number of timers, a wait of 2^31 or more, a wait shorter than the one before, or padding that isn't zero. Or it's EVQ2, and its paused timers are out of order, or there are none. |
+| `:damaged` | It has more pending than timers, a timer that's listed twice or isn't below its own number of timers, a pending timer whose wait is 2^31 or more or is shorter than the one before, or padding that isn't zero. Or it's EVQ2, and its paused timers are out of order, or there are none. |
 
 ### The format
 Every number is unsigned, 32 bits and little-endian. With T timers, of which P are pending and Q
@@ -175,54 +175,55 @@ To time those and some other loads, run `stet build bench/main.stet -o tmp/bench
 
 ## What's proved
 These hold for any sequence of calls, with any number of timers, however often the counter wraps.
-They cover both heaps, the move from one to the other, and the rare passes over a whole heap.
-- **The queue gives the same answers as a plain list with an unbounded clock,** which is kept in the
-  order of scheduling and scanned from the start. So events fire in the order of their deadlines,
-  a tie goes to the one that was scheduled first, and a rescheduled or resumed one counts as new. A
-  save leaves that list alone, and a load replaces it with the state's entries.
-- **An event that you schedule fires once, on exactly its cycle.** Until then it's pending and the
-  clock doesn't pass it, whatever you do with other timers. One that you cancel doesn't fire until
-  you schedule it again. Both hold until you load a state.
+A load replaces every deadline and pause, so a rule about one timer starts afresh from there.
+- **The queue gives the same answers as a plain list with an unbounded clock.** So events fire in
+  the order of their deadlines, a tie goes to the one that was scheduled first, and a rescheduled or
+  resumed one counts as new.
+- **An event that you schedule fires once, on exactly its cycle,** unless you move, pause or cancel
+  it. The clock doesn't pass it, whatever you do with other timers. One that you cancel doesn't fire
+  until you schedule it again.
 - **A paused timer never fires, and keeps its cycles however long the clock runs.** One that you
   only pause and resume, however often, fires once, when it has been pending for exactly its delay.
-  These also hold until you load a state.
 - **A queue that loads a state goes on as the one that saved it would,** apart from having its own
-  events. A queue with at least as many timers always accepts it.
+  events. A queue with at least as many timers as the saver always accepts the state.
 - **Two queues with the same counter, number of timers, deadlines, firing order and pauses save the
   same bytes.**
-- A save is refused exactly when it doesn't fit. Otherwise it writes the format above, and no byte
-  outside the state. A load is refused exactly as the table above says, and otherwise takes on just
-  what the bytes say. Both return the offset after the state, and a refusal changes nothing.
-- A deadline is refused exactly when it isn't 0 to 2^31 - 1 cycles ahead. A refusal changes nothing,
-  and holds the delay that was asked for. `schedule_at` takes its cycle to be the next time that the
-  counter reads it, so one in the past is refused if it's up to 2^31 cycles back. An older one may
-  pass as a future one.
+- A save is refused exactly when it doesn't fit. Otherwise it writes the format above, and changes
+  none of the queue's answers and no byte outside the state.
+- A load is refused exactly as the table above says. Otherwise it takes on just what the bytes say.
+  Like a save, it returns the offset after the state.
+- A deadline is refused exactly when it isn't 0 to 2^31 - 1 cycles ahead, and the failure says how
+  far ahead it was. `schedule_at` counts forward to the next time that the counter reads its cycle.
+  So it refuses a cycle that's up to 2^31 back, but may take an older one for a future one.
+- A refused call changes nothing, and nor does a pause or resume that says no.
 - Scheduling, canceling, pausing, resuming, firing or adding a timer leaves the other timers'
   events, deadlines, pauses and order alone. Apart from `load`, only `advance` moves the clock, by
   exactly the cycles that it spends.
 - `cycles_until`, `paused_cycles_left`, `cycles_until_next`, `pending_count`, `save_size` and the
-  results of `cancel`, `pause` and `resume` are exact. A pause or resume that says no changes
-  nothing.
-- No call panics, apart from the three misuses below, so `load` doesn't for any bytes or offset.
-  Adding a timer, scheduling, canceling, pausing, resuming, advancing, saving and loading always
-  finish.
-- Scheduling, canceling, pausing, resuming, advancing, saving, loading and the five queries never
-  allocate.
+  results of `cancel`, `pause` and `resume` are exact.
+- No call panics, apart from the three misuses under "What's checked at run time". So `load` doesn't
+  panic for any bytes or offset.
+- Each call that changes a queue finishes. Your loop around `advance` won't, if a handler always
+  sets itself again with no delay.
+- Once the timers are added, no call on the queue allocates.
 
-The first five are in proved.stet, and the rest are on the calls in eventqueue.stet. turns.stet says
-what a heap means, and save_state.stet and saved_pauses.stet what the bytes mean. proofs/ has the
+The first five are in proved.stet, and the rest are on the calls in eventqueue.stet. They cover both
+heaps, the move from one to the other, and the rare passes over a whole heap. turns.stet says what a
+heap means, and save_state.stet and saved_pauses.stet what the bytes mean. proofs/ has the
 invariants and lemmas.
 
 ### Where the proofs stop
-- The heaps never see an event, so their proofs don't depend on its type. eventqueue.stet is
-  generic. All its claims are checked with a variant that holds a float or an array, and those on
-  the calls that change a queue are checked with Int too. The laws on firing once and on pausing use
-  Int, and the other laws use that variant. Stet proves the queue's claims again for your type if a
-  claim of yours relies on them, which takes most of a minute the first time.
+- The rules are proved for sample types of event: Int, or a variant that holds a float or an array,
+  and most for both. The heaps never see an event, so its type can't affect the order. If a claim of
+  yours relies on the queue's, Stet proves those again for your type, which takes most of a minute
+  the first time.
+- That no call allocates is checked in this package's own builds, and not in your program. To check
+  it there, put `claim never allocates` on the function that makes your calls. A JavaScript build
+  never checks it.
 - To prove that your own calls don't panic, put `claim never panics` on the function that makes
-  them. Stet doesn't use the queue's claims for an importer's `must not panic` or `must only panic
-  explicitly`, so under those lines it rejects even a correct call.
-- They assume that memory doesn't run out as timers are added.
+  them. Under `must not panic` or `must only panic explicitly`, Stet doesn't use the queue's claims,
+  so it rejects even a correct call.
+- The proofs assume that memory doesn't run out as timers are added.
 
 ## What's checked at run time
 A call panics if it's given a timer with a number that this queue hasn't reached, if `advance` is
