@@ -31,6 +31,9 @@
 12. A paused timer never fires, and keeps its remaining cycles however long the clock runs.
 13. A timer that I only pause and resume, however often, fires once, when it has been pending for
     exactly the delay that I set.
+14. Under `must only panic explicitly`, I can make every call and still release. Asking whether a
+    call is allowed changes nothing, allocates nothing, and says yes exactly when it is. A misuse
+    still panics.
 
 ## Other rules
 - The counter is 32 bits, so a deadline can be up to 2^31 - 1 cycles ahead.

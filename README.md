@@ -46,6 +46,8 @@ scheduled first.
 | `paused_cycles_left(timer)` | The cycles that a paused timer has left, or none for any other. |
 | `cycles_until_next()` | How long a processor can run before anything is due, or none if nothing is pending. |
 | `pending_count()` | How many timers are pending. |
+| `has_timer(timer)` | Whether this queue has a timer with that number, and so whether the calls that take it are allowed. |
+| `can_add_timer()` | Whether `add_timer` is allowed, which it is until the queue has 2^32 - 1 timers. |
 | `save_size()` | How many bytes a state takes, which is 16, and 8 for each timer. |
 | `save(edit buffer, offset)` | Writes the queue's state at `offset`, and returns the offset just after it. |
 | `load(buffer, offset)` | Takes on the state that's at `offset`, and returns the offset just after it. |
@@ -146,6 +148,51 @@ save state.
 
 There's no checksum, so damage that leaves a possible state goes unnoticed.
 
+## Under `must only panic explicitly`
+With that line at the top of your program, a release has to see that each of your calls is allowed.
+The first example releases as it is, since it makes the queue and its timers where it uses them.
+Elsewhere, ask first, and panic yourself if the answer is no.
+
+| Before | Test that |
+|-|-|
+| `add_timer` | `queue.can_add_timer()` |
+| `schedule_in`, `schedule_at`, `cancel`, `pause`, `resume`, `cycles_until` or `paused_cycles_left` | `queue.has_timer(timer)` |
+| `advance` | `cycles >= 0` |
+
+```stet
+must only panic explicitly
+
+import handheld/eventqueue { EventQueue, Timer }
+
+type Event = scanline | sample
+
+fn add(edit queue: EventQueue<Event>, event: Event) -> Timer {
+  if not queue.can_add_timer() { panic("too many timers") }
+  queue.add_timer(event)
+}
+
+fn run(edit queue: EventQueue<Event>, scanline: Timer, edit cycles_left: Int) {
+  if not queue.has_timer(scanline) { panic("the scanline's timer is from another queue") }
+  if cycles_left < 0 { panic("the clock can't run backward") }
+
+  queue.schedule_in(scanline, 100)
+  while queue.advance(edit cycles_left) is some(event) {
+    Console.print("{queue.now} {event}")
+    if event is :scanline { queue.schedule_in(scanline, 100) }
+  }
+}
+
+fn main() {
+  var queue = EventQueue<Event>.new(), cycles_left = 250
+  scanline = add(edit queue, :scanline)
+  run(edit queue, scanline, edit cycles_left)
+}
+```
+
+That prints `100 scanline` and `200 scanline`. Asking changes nothing and allocates nothing, and one
+yes from `has_timer` covers the queue's later calls in that function. The other calls are always
+allowed. A call that's allowed can still be refused, as a deadline that's too far ahead is.
+
 ## Speed
 Scheduling, canceling, pausing, resuming and firing take O(log n) time. A queue is fastest with up
 to 90 timers, pending or not. Its heap then has a fixed shape, which is put in order with few
@@ -201,6 +248,8 @@ A load replaces every deadline and pause, so a rule about one timer starts afres
   exactly the cycles that it spends.
 - `cycles_until`, `paused_cycles_left`, `cycles_until_next`, `pending_count`, `save_size` and the
   results of `cancel`, `pause` and `resume` are exact.
+- `can_add_timer` says yes exactly when the queue has fewer than 2^32 - 1 timers, and `has_timer`
+  exactly when it has reached the timer's number. Neither changes the queue.
 - No call panics, apart from the three misuses under "What's checked at run time". So `load` doesn't
   panic for any bytes or offset.
 - Each call that changes a queue finishes. Your loop around `advance` won't, if a handler always
@@ -221,15 +270,16 @@ invariants and lemmas.
   it there, put `claim never allocates` on the function that makes your calls. A JavaScript build
   never checks it.
 - To prove that your own calls don't panic, put `claim never panics` on the function that makes
-  them. Under `must not panic` or `must only panic explicitly`, Stet doesn't use the queue's claims,
-  so it rejects even a correct call.
+  them. `must not panic` also covers the guards inside the queue, and Stet doesn't use the queue's
+  claims for those, so it rejects even a correct program.
 - The proofs assume that memory doesn't run out as timers are added.
 
 ## What's checked at run time
 A call panics if it's given a timer with a number that this queue hasn't reached, if `advance` is
-given a negative number of cycles, or if a queue that has 2^32 - 1 timers is given another. Tests
-try the first two. The build also keeps some guards on the heaps' indexes and sums, though those are
-proved never to fail.
+given a negative number of cycles, or if a queue that has 2^32 - 1 timers is given another. The
+calls check the first and the last by `has_timer` and `can_add_timer` themselves. Tests try the
+first two. The build also keeps some guards on the heaps' indexes and sums, though those are proved
+never to fail.
 
 ## What's only tested
 The speed, the O(log n) time and the memory are measured or reasoned, and not proved. The texts of
@@ -248,3 +298,6 @@ proofs' one.
 - test/tickets.stet has a tie keep its order through more than 2^28 reschedulings in a small queue.
   `stet run slow/large_tickets.stet` does so through 2^32 in a large one. It can take over a minute,
   so it's run by hand.
+
+test/release.sh adds the package to a project of its own, and releases programs that make every call
+under `must only panic explicitly`.

@@ -70,10 +70,29 @@ pub inline fn EventQueue.new(start: u32 = 0) -> EventQueue<Event> {
   EventQueue { now: start, events: [], deadlines: Deadlines(), pauses: Pauses(), seen: [] }
 }
 
+// Whether `add_timer` is allowed, which it is until the queue has 2^32 - 1 timers.
+pub fn EventQueue.can_add_timer(self) -> Bool {
+  claim result == (@timer_count() < (1 << 32) - 1)
+  claim never allocates
+  claim never panics
+
+  @events.size < u32.max_value()
+}
+
+// Whether the queue has a timer with this number. The other calls that take a timer are allowed
+// exactly when it has.
+pub fn EventQueue.has_timer(self, timer: Timer) -> Bool {
+  claim result == (timer.number() < @timer_count())
+  claim never allocates
+  claim never panics
+
+  timer.index < @events.size
+}
+
 // Adds an idle timer, which gives `event` each time that it fires. This is the only call that
 // allocates.
 pub fn EventQueue.add_timer(edit self, event: Event) -> Timer {
-  require @events.size < u32.max_value()
+  require @can_add_timer()
   claim result.number() == (old self).timer_count()
     and @timer_count() == (old self).timer_count() + 1
   claim identical(@event_of(result), event) and @is_idle(result)
@@ -82,10 +101,15 @@ pub fn EventQueue.add_timer(edit self, event: Event) -> Timer {
   claim never panics
   claim terminates
 
+  // An importer's guards can only use a claim that's short, and follows without the heaps' proofs.
+  // So this repeats the first one, and the timer's number isn't taken from the heap.
+  claim result.index == old @events.size and @events.size == old @events.size + 1
+
+  timer = Timer { index: u32(@events.size) }
   @events.push(event)
   @pauses.add_timer()
   @seen.push(false)
-  timer = Timer { index: @deadlines.add_timer(@now) }
+  _ = @deadlines.add_timer(@now)
   proof turns.renumbering_keeps_waits(@deadlines.turns(), (old @deadlines).turns() + [none], @now)
   timer
 }
@@ -93,7 +117,7 @@ pub fn EventQueue.add_timer(edit self, event: Event) -> Timer {
 // Sets a timer to fire `delay` cycles from now, after any that are already due on that cycle. If it
 // was pending or paused, the cycles that it had left are forgotten.
 pub inline fn EventQueue.schedule_in(edit self, timer: Timer, delay: Int) fails OutOfRange {
-  require timer.index < @events.size
+  require @has_timer(timer)
   claim fails == (delay < 0 or delay >= 1 << 31)
   claim if fails OutOfRange(refusal) { refusal.delay == delay }
   claim if fails { identical(self, old self) }
@@ -119,7 +143,7 @@ pub inline fn EventQueue.schedule_in(edit self, timer: Timer, delay: Int) fails 
 pub inline fn EventQueue.schedule_at(edit self, timer: Timer, cycle: u32) fails OutOfRange {
   spec delay = (Int(cycle) - old @now).floor_mod(1 << 32)
 
-  require timer.index < @events.size
+  require @has_timer(timer)
   claim fails == (delay >= 1 << 31)
   claim if fails OutOfRange(refusal) { refusal.delay == delay }
   claim if fails { identical(self, old self) }
@@ -134,7 +158,7 @@ pub inline fn EventQueue.schedule_at(edit self, timer: Timer, cycle: u32) fails 
 
 // Makes a timer idle, and returns whether it was pending.
 pub inline fn EventQueue.cancel(edit self, timer: Timer) -> Bool {
-  require timer.index < @events.size
+  require @has_timer(timer)
   claim result == ((old self).cycles_until(timer) is not none)
   claim @cycles_until(timer) is none
   claim @has_made_idle(timer, old self, 0)
@@ -150,7 +174,7 @@ pub inline fn EventQueue.cancel(edit self, timer: Timer) -> Bool {
 // Stops a pending timer, and keeps the cycles that it has left. Returns false, and changes nothing,
 // if it wasn't pending.
 pub fn EventQueue.pause(edit self, timer: Timer) -> Bool {
-  require timer.index < @events.size
+  require @has_timer(timer)
   claim result == ((old self).wait_of(timer) is not none)
   claim if result { @has_paused(timer, old self) } else { identical(self, old self) }
   claim @now == old @now
@@ -167,7 +191,7 @@ pub fn EventQueue.pause(edit self, timer: Timer) -> Bool {
 // Schedules a paused timer, for the cycles that it has left. Returns false, and changes nothing, if
 // it wasn't paused.
 pub fn EventQueue.resume(edit self, timer: Timer) -> Bool {
-  require timer.index < @events.size
+  require @has_timer(timer)
   claim result == ((old self).pause_of(timer) is not none)
   claim if (old self).pause_of(timer) is some(cycles) {
     @has_scheduled(timer, cycles, old self)
@@ -244,7 +268,7 @@ pub inline fn EventQueue.advance(edit self, edit cycles: Int) -> Event? {
 
 // Returns none if the timer is idle or paused.
 pub fn EventQueue.cycles_until(self, timer: Timer) -> Int? {
-  require timer.index < @events.size
+  require @has_timer(timer)
   claim result == @wait_of(timer)
   claim never allocates
   claim never panics
@@ -254,7 +278,7 @@ pub fn EventQueue.cycles_until(self, timer: Timer) -> Int? {
 
 // The cycles that a paused timer has left. Returns none if the timer is idle or pending.
 pub fn EventQueue.paused_cycles_left(self, timer: Timer) -> Int? {
-  require timer.index < @events.size
+  require @has_timer(timer)
   claim result == @pause_of(timer)
   claim result is none or @wait_of(timer) is none
   claim never allocates
@@ -314,6 +338,9 @@ pub fn EventQueue.save(edit self, edit buffer: [u8], offset: Int) -> Int fails N
   claim never panics
   claim terminates
 
+  // This is short enough for an importer's guards to use.
+  claim if succeeds { 0 <= result <= buffer.size }
+
   size = @save_size()
   if not 0 <= offset <= buffer.size - size { fail NoRoom { size, offset } }
   save_state.save(edit @deadlines, @now, u32(@events.size), edit buffer[offset..])
@@ -342,6 +369,9 @@ pub fn EventQueue.load(edit self, buffer: [u8], offset: Int) -> Int fails LoadEr
   claim never allocates
   claim never panics
   claim terminates
+
+  // This is short enough for an importer's guards to use.
+  claim if succeeds { 0 <= result <= buffer.size }
 
   state = buffer.slice(offset, buffer.size) else fail :not_a_save_state
   size = save_state.check(state, edit @seen)

@@ -106,6 +106,18 @@ test "a copy of a queue is a save state, with few timers or many" {
   expect rig.run(50) == "sound@20 cpu@20"
 }
 
+test "a queue has just the timers whose numbers it has reached, whatever they're doing" {
+  var queue = EventQueue<Device>.new(), larger = EventQueue<Device>.new()
+  timers = List.filled_by(100, _ => larger.add_timer(:sound))
+  for added, timer in timers {
+    for number, other in timers { expect queue.has_timer(other) == (number < added) }
+    expect queue.can_add_timer()
+    expect queue.add_timer(:cpu) == timer
+    if added % 3 > 0 { queue.schedule_in(timer, 5) }
+    if added % 3 > 1 { expect queue.pause(timer) }
+  }
+}
+
 type Misuse =
   | schedule_in
   | schedule_at
@@ -122,6 +134,7 @@ test "a timer that this queue hasn't reached is a panic, with few timers or many
   for _ in 0..each(0, 3, 90, 91) { _ = queue.add_timer(:cpu) }
   var larger = copy queue
   foreign = larger.add_timer(:sound)
+  expect not queue.has_timer(foreign)
   misuse = each(Misuse.all)
   expect tasks.isolated(() => {
     var misused = copy queue

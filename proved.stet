@@ -159,6 +159,20 @@ pub fn Pair.new(start: u32) -> Pair {
   }
 }
 
+pub fn Pair.can_add_timer(self) -> Bool {
+  claim result == (@list.events.size < (1 << 32) - 1)
+  claim never panics
+
+  @queue.can_add_timer()
+}
+
+pub fn Pair.has_timer(self, timer: Timer) -> Bool {
+  claim result == (timer.number() < @list.events.size)
+  claim never panics
+
+  @queue.has_timer(timer)
+}
+
 pub fn Pair.add_timer(edit self, event: Event) -> Timer {
   proved require @list.events.size < (1 << 32) - 1
   claim result.number() == (old @list).events.size

@@ -142,6 +142,8 @@ internal fn check(state: [u8], edit seen: [Bool]) -> Size fails LoadError {
     refusal(state, seen.size) is none and result == size_of(state)
   }
 
+  // The short claim on `EventQueue.load` needs one here too.
+  claim if succeeds { result <= state.size }
   claim never panics
   claim terminates
 

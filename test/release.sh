@@ -20,6 +20,8 @@ readme_example() {
 { echo 'must only panic explicitly'; echo; readme_example 1; } |
   expect_release '100 scanline' '200 sample' '200 scanline'
 
+readme_example 3 | expect_release '100 scanline' '200 scanline'
+
 # The queue and its timers travel in a record, so the function that's given it has to ask.
 expect_release '100 sample' <<'END'
 must only panic explicitly
