@@ -14,9 +14,9 @@ const program: [Instruction] = [
 
 type Handheld { queue: Queue, processor: Processor, sound: SoundChip, blitter: Blitter }
 
-fn Handheld.new(start: u32) -> Handheld {
+fn Handheld.new(start: u32, instructions: [Instruction] = program) -> Handheld {
   var queue = Queue.new(start)
-  processor = Processor(edit queue, program)
+  processor = Processor(edit queue, instructions)
   sound = SoundChip(edit queue)
   blitter = Blitter(edit queue)
   processor.wake(edit queue)

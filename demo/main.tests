@@ -49,3 +49,62 @@ test "both sprites are drawn, and then nothing is left pending" {
     .......#...............#........
     """
 }
+
+// Runs the handheld, and lists its events with their cycles from its start.
+fn Handheld.trace(edit self, cycles: Int) -> List<Text> {
+  start = @queue.now
+  var lines = List<Text>(), last = start, in_this_cycle = 0
+  @run(cycles, (now, line) => {
+    in_this_cycle = if now == last { in_this_cycle + 1 } else { 1 }
+    last = now
+
+    // Each of the four timers fires once in a cycle at most, except that a blit that ends can wake
+    // the processor again, and it can then play a note of no length.
+    if in_this_cycle > 6 { panic("the clock is stuck at {now -% start}, on {line}") }
+    lines.push("{now -% start} {line}")
+  })
+
+  expect @queue.now == start +% u32(cycles)
+  lines
+}
+
+fn trace_of_program(instructions: [Instruction]) -> Text {
+  var handheld = Handheld(0xffff_fff0, instructions)
+  handheld.trace(1000).join("\n")
+}
+
+test "a silent first note only takes its two edges out of the demo" {
+  var instructions = copy program
+  instructions[0] = :play(0, 200)
+  var silent = Handheld(0, instructions), usual = Handheld(0)
+  expected = usual.trace(1000)
+    .filter(line => line != "24 sound      wave high" and line != "48 sound      wave low")
+    .map(line => line.replace("play(24, 200)", "play(0, 200)"))
+  expect silent.trace(1000) == expected and expected.size == 19
+  expect silent.blitter.picture() == usual.blitter.picture()
+}
+
+test "a silent note takes the wave low, with no line in the trace" {
+  expect trace_of_program([:play(5, 200), :play(0, 30), :play(5, 7)]) == """
+    0 processor  play(5, 200)
+    5 sound      wave high
+    8 processor  play(0, 30)
+    16 processor  play(5, 7)
+    21 sound      wave high
+    23 sound      note over
+    24 processor  end of program
+    """
+}
+
+test "a silent note still ends after its length" {
+  expect trace_of_program([:play(0, 30)]) == """
+    0 processor  play(0, 30)
+    8 processor  end of program
+    30 sound      note over
+    """
+  expect trace_of_program([:play(0, 0)]) == """
+    0 processor  play(0, 0)
+    0 sound      note over
+    8 processor  end of program
+    """
+}
