@@ -108,3 +108,29 @@ test "a silent note still ends after its length" {
     8 processor  end of program
     """
 }
+
+test "no program keeps the clock from moving on" (drawn: List<Instruction>) {
+  instructions = drawn.map(instruction => if instruction is :blit(column) {
+    :blit(column % 25)
+  } else {
+    instruction
+  })
+
+  var handheld = Handheld(0xffff_fff0, instructions)
+
+  // An instruction holds the processor for 40 cycles at most, and then the last note has to end.
+  _ = handheld.trace(40 * instructions.size + u16.max_value())
+  expect handheld.queue.pending_count() == 0
+}
+
+test "a silent note has no edges, whatever was playing" (earlier: List<(u8, u8)>, length: u16) {
+  var instructions = earlier.map(((half_period, cycles)) => Instruction.play(half_period, cycles))
+  instructions.push(:play(0, length))
+  var handheld = Handheld(0, instructions)
+  lines = handheld.trace(8 * instructions.size + length)
+
+  start = 8 * earlier.size
+  played = lines.find("{start} processor  play(0, {length})") else panic("it wasn't played")
+  expect lines[played..].filter(line => line.contains("sound"))
+    == ["{start + length} sound      note over"]
+}
