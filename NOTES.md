@@ -34,6 +34,7 @@
 14. Under `must only panic explicitly`, I can make every call and still release. Asking whether a
     call is allowed changes nothing, allocates nothing, and says yes exactly when it is. A misuse
     still panics.
+15. No instruction, whatever its numbers, keeps the demo's clock from moving on.
 
 ## Other rules
 - The counter is 32 bits, so a deadline can be up to 2^31 - 1 cycles ahead.
@@ -48,3 +49,5 @@
 - A queue holds at most 2^32 - 1 timers, and a timer can't be removed, only left idle.
 - Loading counts a state's bytes from the offset, and ignores any that follow the state. With only
   one to three letters of EVQ1 left in the buffer, it's not a save state, rather than cut short.
+- In the demo, a note with a half period of 0 is silent. The wave goes low at once, with no line in
+  the trace, and has no edges, even if another note was playing. It still ends after its length.

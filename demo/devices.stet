@@ -35,10 +35,11 @@ pub fn SoundChip.new(edit queue: Queue) -> SoundChip {
   SoundChip { edge: queue.add_timer(:wave_edge), end: queue.add_timer(:note_end) }
 }
 
-// If a note is still playing, this moves both of its deadlines.
+// If a note is still playing, this takes its place. A half period of 0 makes a silent note, since
+// edges that were no time apart would keep the clock from moving.
 pub fn SoundChip.play(edit self, edit queue: Queue, half_period: u16, length: u16) {
   @half_period = half_period
-  queue.schedule_in(@edge, half_period)
+  if half_period == 0 { @silence(edit queue) } else { queue.schedule_in(@edge, half_period) }
   queue.schedule_in(@end, length)
 }
 
@@ -49,9 +50,13 @@ pub fn SoundChip.flip(edit self, edit queue: Queue) -> Text {
 }
 
 pub fn SoundChip.stop(edit self, edit queue: Queue) -> Text {
+  @silence(edit queue)
+  "note over"
+}
+
+fn SoundChip.silence(edit self, edit queue: Queue) {
   @is_high = false
   _ = queue.cancel(@edge)
-  "note over"
 }
 
 const sprite: [u32; 4] = [0b01101100, 0b11111110, 0b01111100, 0b00010000]
