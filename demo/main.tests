@@ -134,3 +134,38 @@ test "a silent note has no edges, whatever was playing" (earlier: List<(u8, u8)>
   expect lines[played..].filter(line => line.contains("sound"))
     == ["{start + length} sound      note over"]
 }
+
+test "a blit that runs off the right edge takes its usual time" {
+  column = each(u8(25), 28, 32, 255)
+  expect trace_of_program([:blit(column), :halt]) == """
+    0 processor  blit({column})
+    8 processor  halt
+    10 blitter    row 1 of 4
+    20 blitter    row 2 of 4
+    30 blitter    row 3 of 4
+    40 blitter    row 4 of 4
+    40 processor  end of program
+    """
+}
+
+fn picture_after_blit(column: u8) -> Text {
+  var handheld = Handheld(0, [:blit(column), :halt])
+  _ = handheld.trace(40)
+  handheld.blitter.picture()
+}
+
+test "pixels past the right edge are dropped" {
+  expect picture_after_blit(25) == """
+    ..........................##.##.
+    .........................#######
+    ..........................#####.
+    ............................#...
+    """
+  expect picture_after_blit(28) == """
+    .............................##.
+    ............................####
+    .............................###
+    ...............................#
+    """
+  expect not picture_after_blit(each(u8(32), 255)).contains("#")
+}
