@@ -109,13 +109,7 @@ test "a silent note still ends after its length" {
     """
 }
 
-test "no program keeps the clock from moving on" (drawn: List<Instruction>) {
-  instructions = drawn.map(instruction => if instruction is :blit(column) {
-    :blit(column % 25)
-  } else {
-    instruction
-  })
-
+test "no program crashes the handheld or stops its clock" (instructions: List<Instruction>) {
   var handheld = Handheld(0xffff_fff0, instructions)
 
   // An instruction holds the processor for 40 cycles at most, and then the last note has to end.
@@ -168,4 +162,12 @@ test "pixels past the right edge are dropped" {
     ...............................#
     """
   expect not picture_after_blit(each(u8(32), 255)).contains("#")
+}
+
+test "at any column, the screen shows just the part of the sprite that's on it" {
+  column = each(0..256)
+  rows = [".##.##..", "#######.", ".#####..", "...#...."].map(
+    row => copy (".".repeat(column) + row).pad_end(32, '.')[..32]
+  )
+  expect picture_after_blit(u8(column)) == rows.join("\n")
 }
