@@ -34,7 +34,8 @@
 14. Under `must only panic explicitly`, I can make every call and still release. Asking whether a
     call is allowed changes nothing, allocates nothing, and says yes exactly when it is. A misuse
     still panics.
-15. No instruction, whatever its numbers, keeps the demo's clock from moving on.
+15. No instruction, whatever its numbers, crashes the demo's handheld or keeps its clock from moving
+    on.
 
 ## Other rules
 - The counter is 32 bits, so a deadline can be up to 2^31 - 1 cycles ahead.
@@ -51,3 +52,5 @@
   one to three letters of EVQ1 left in the buffer, it's not a save state, rather than cut short.
 - In the demo, a note with a half period of 0 is silent. The wave goes low at once, with no line in
   the trace, and has no edges, even if another note was playing. It still ends after its length.
+- In the demo, a blit can start at any column from 0 to 255. Pixels past the right edge are dropped,
+  and it still takes four rows of 10 cycles.

@@ -67,15 +67,14 @@ pub type Blitter { timer: Timer, screen: [u32; 4] = [0; 4], column: u8 = 0, row:
 pub fn Blitter.new(edit queue: Queue) -> Blitter { Blitter { timer: queue.add_timer(:blit_row) } }
 
 pub fn Blitter.start(edit self, edit queue: Queue, column: u8) {
-  require column <= 24
-
   @column = column
   @row = 0
   queue.schedule_in(@timer, 10)
 }
 
 pub fn Blitter.draw_row(edit self, edit queue: Queue) -> Text {
-  @screen[@row] |= sprite[@row] << (24 - @column)
+  // Column 0 is the top bit, so pixels past the right edge are shifted out.
+  if @column < 32 { @screen[@row] |= (sprite[@row] << 24) >> @column }
   @row += 1
   if not @is_done() { queue.schedule_in(@timer, 10) }
   "row {@row} of {sprite.size}"
