@@ -6,7 +6,8 @@ trap 'rm -rf "$scratch"' EXIT
 
 # Moves to a new project that has added the package. The arguments are those of `stet new`.
 enter_project() {
-  stet new "$scratch/importer" "$@" >/dev/null
-  cd "$scratch/importer"
+  cd "$scratch"
+  stet new importer "$@" >/dev/null
+  cd importer
   stet add "$package" handheld/eventqueue >/dev/null
 }

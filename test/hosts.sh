@@ -1,0 +1,46 @@
+#!/bin/sh
+# Builds a library that imports the package and passes its failures on, for each host language.
+set -eu
+. test/importer/project.sh
+enter_project package empty
+
+cat >importer.stet <<'END'
+pub module
+
+import handheld/eventqueue { EventQueue, LoadError }
+
+export fn load_state(bytes: [u8]) -> Int fails LoadError {
+  var queue = EventQueue<Int>.new()
+  for event in 0..3 { _ = queue.add_timer(event) }
+  queue.load(bytes, 0)
+}
+END
+
+built=true
+for language in c python js wasm rust go swift kotlin; do
+  stet build --lib "$language" importer.stet -o "dist/$language" || built=false
+done
+$built
+
+python3 -m zipfile -e dist/python/*.whl dist/site-packages
+PYTHONPATH=dist/site-packages python3 -B - <<'END'
+import stet_importer as importer
+
+def outcome(state):
+    try:
+        return importer.load_state(state)
+    except importer.LoadError as reason:
+        return type(reason).__name__, str(reason)
+
+def state_of(*numbers):
+    return b"EVQ1" + b"".join(number.to_bytes(4, "little") for number in numbers)
+
+for state, expected in [
+    (b"", ("NotASaveState", "there's no save state at that offset")),
+    (b"EVQ1", ("CutShort", "the save state is cut short")),
+    (state_of(0, 4, *[0] * 9), ("TooManyTimers", "the save state has more timers than this queue")),
+    (state_of(0, 0, 1), ("Damaged", "the save state is damaged")),
+    (state_of(0, 0, 0), 16),
+]:
+    assert outcome(state) == expected, (state, outcome(state))
+END
