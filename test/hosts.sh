@@ -16,6 +16,15 @@ export fn load_state(bytes: [u8]) -> Int fails LoadError {
 }
 END
 
+# Whatever any of the package's calls can fail with has to reach a host too.
+stet doc handheld/eventqueue --quiet | sed -n 's/.*pub fn .* fails //p' | tr -s ' |' '\n' |
+  sort -u >failures
+grep -q LoadError failures
+while read -r failure; do
+  name=pass_$(echo "$failure" | tr A-Z a-z) type=eventqueue.$failure
+  echo "export fn $name(take reason: $type) fails $type { fail reason }"
+done <failures >>importer.stet
+
 built=true
 for language in c python js wasm rust go swift kotlin; do
   stet build --lib "$language" importer.stet -o "dist/$language" || built=false
