@@ -129,6 +129,9 @@ A refused load changes nothing. It fails with the first `LoadError` that applies
 | `:too_many_timers` | It has more timers than this queue. |
 | `:damaged` | It has more pending than timers, a timer that's listed twice or isn't below its own number of timers, a pending timer whose wait is 2^31 or more or is shorter than the one before, or padding that isn't zero. Or it's EVQ2, and its paused timers are out of order, or there are none. |
 
+A library of yours can export a call that fails with `LoadError`, `NoRoom` or `OutOfRange` to any
+host language.
+
 ### The format
 Every number is unsigned, 32 bits and little-endian. With T timers, of which P are pending and Q
 are paused:
@@ -301,4 +304,5 @@ proofs' one.
   so it's run by hand.
 
 test/release.sh adds the package to a project of its own, and releases programs that make every call
-under `must only panic explicitly`.
+under `must only panic explicitly`. test/hosts.sh builds a library that passes each failure on, for
+all eight host languages, and calls it from Python.

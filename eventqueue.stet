@@ -39,8 +39,27 @@ NoRoom is Shown {
   }
 }
 
-// Why a load was refused: not_a_save_state, cut_short, too_many_timers or damaged.
-pub type LoadError = save_state.LoadError
+// Why a load was refused. It's the first of these that applies.
+pub type LoadError =
+  // Neither EVQ1 nor EVQ2 is at the offset, or the offset is outside the buffer.
+  | not_a_save_state
+  // The buffer ends before the state does.
+  | cut_short
+  // The state has more timers than the queue.
+  | too_many_timers
+  // No queue could have saved it.
+  | damaged
+
+LoadError is Shown {
+  fn text(self) -> Text {
+    match self {
+      :not_a_save_state => "there's no save state at that offset"
+      :cut_short => "the save state is cut short"
+      :too_many_timers => "the save state has more timers than this queue"
+      :damaged => "the save state is damaged"
+    }
+  }
+}
 
 // Event is the caller's own type, which says what has happened. It's Plain so that handing one out
 // can't allocate.

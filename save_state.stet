@@ -6,33 +6,12 @@
 part saved_pauses, proofs/save_state
 
 import ./deadlines { Deadlines, idle_suits_any_clock, valid_turns }
+import ./eventqueue { LoadError }
 import ./order { Delay, half_range }
 import ./pauses { Pauses }
 import ./turns {
   Turn, are_ahead_of, going_idle, is_first, is_renumbering, is_scheduling, pending_count,
   scheduling_counts_once,
-}
-
-// Why a load was refused. It's the first of these that applies.
-pub type LoadError =
-  // Neither EVQ1 nor EVQ2 is at the offset, or the offset is outside the buffer.
-  | not_a_save_state
-  // The buffer ends before the state does.
-  | cut_short
-  // The state has more timers than the queue.
-  | too_many_timers
-  // No queue could have saved it.
-  | damaged
-
-LoadError is Shown {
-  fn text(self) -> Text {
-    match self {
-      :not_a_save_state => "there's no save state at that offset"
-      :cut_short => "the save state is cut short"
-      :too_many_timers => "the save state has more timers than this queue"
-      :damaged => "the save state is damaged"
-    }
-  }
 }
 
 const magic = "EVQ1"

@@ -39,16 +39,16 @@ def outcome(state):
     try:
         return importer.load_state(state)
     except importer.LoadError as reason:
-        return type(reason).__name__, str(reason)
+        return reason.name, str(reason)
 
 def state_of(*numbers):
     return b"EVQ1" + b"".join(number.to_bytes(4, "little") for number in numbers)
 
 for state, expected in [
-    (b"", ("NotASaveState", "there's no save state at that offset")),
-    (b"EVQ1", ("CutShort", "the save state is cut short")),
-    (state_of(0, 4, *[0] * 9), ("TooManyTimers", "the save state has more timers than this queue")),
-    (state_of(0, 0, 1), ("Damaged", "the save state is damaged")),
+    (b"", ("not_a_save_state", "there's no save state at that offset")),
+    (b"EVQ1", ("cut_short", "the save state is cut short")),
+    (state_of(0, 4, *[0] * 9), ("too_many_timers", "the save state has more timers than this queue")),
+    (state_of(0, 0, 1), ("damaged", "the save state is damaged")),
     (state_of(0, 0, 0), 16),
 ]:
     assert outcome(state) == expected, (state, outcome(state))
