@@ -218,7 +218,9 @@ To time those and some other loads, run `stet build bench/main.stet -o tmp/bench
 - A queue takes about 900 bytes, a list of its events, and 6 bytes for each timer. Past 90 timers, it
   takes another 16 bytes for each. Its lists grow by doubling.
 - For speed, each call of `schedule_in`, `schedule_at` and `advance` is inlined. If you have a great
-  many that seldom run, put them behind one function of your own, to keep your program small.
+  many, that makes your program large and your build slow. With a scheduling in each of 1,000 arms,
+  as in a table of opcodes, a build has taken from 13 to 36 s. With those behind one function of
+  your own, it takes under a second.
 - Now and then, a scheduling also passes over the whole heap. A small queue does that about once in
   16 million schedulings, and also once in every 2^31 cycles or more. A large one sorts its pending
   events about once in four billion schedulings.
