@@ -1,13 +1,5 @@
 # Notes
 
-## Open questions
-- **Should a save state hold the paused timers?** The ticket on pausing doesn't say, and EVQ1 has no
-  place for them. I took it that it should, since rule 7 would break otherwise, and refusing the save
-  would stop a rewind that saves every frame. So a queue with a paused timer saves a new format,
-  EVQ2, of the same size, which older builds refuse as not a save state. Any other queue saves EVQ1,
-  as before. Rule 8 now counts the paused timers too, since two queues that would resume differently
-  can't share their bytes and both keep rule 7.
-
 ## Rules that must always hold
 1. An event fires on exactly the cycle that I set, and the clock never runs past one that's pending.
 2. Events fire in the order that a plain scan of a list with an unbounded clock would give, even
