@@ -288,8 +288,8 @@ never to fail.
 
 ## What's only tested
 The speed, the O(log n) time and the memory are measured or reasoned, and not proved. The texts of
-the failures and the demo's devices are only tested. demo/main.tests runs generated programs, none of
-which may crash the handheld or stop its clock, and checks the screen for a blit at every column.
+the failures and the demo's devices are only tested. demo/main.tests runs generated programs, none
+of which may crash the handheld or stop its clock, and checks the screen for a blit at every column.
 
 The tests also run the built code, against a second plain list that's written apart from the
 proofs' one.

@@ -44,10 +44,11 @@ def outcome(state):
 def state_of(*numbers):
     return b"EVQ1" + b"".join(number.to_bytes(4, "little") for number in numbers)
 
+four_timers = state_of(0, 4, 0) + bytes(4 * 8)
 for state, expected in [
     (b"", ("not_a_save_state", "there's no save state at that offset")),
     (b"EVQ1", ("cut_short", "the save state is cut short")),
-    (state_of(0, 4, *[0] * 9), ("too_many_timers", "the save state has more timers than this queue")),
+    (four_timers, ("too_many_timers", "the save state has more timers than this queue")),
     (state_of(0, 0, 1), ("damaged", "the save state is damaged")),
     (state_of(0, 0, 0), 16),
 ]:

@@ -14,7 +14,8 @@ expect_release() {
 
 # Prints the README's example that has this number.
 readme_example() {
-  awk -v wanted="$1" '/^```/ { shown = /stet/ && ++seen == wanted; next } shown' "$package/README.md"
+  awk -v wanted="$1" '/^```/ { shown = /stet/ && ++seen == wanted; next } shown' \
+    "$package/README.md"
 }
 
 { echo 'must only panic explicitly'; echo; readme_example 1; } |
@@ -113,6 +114,7 @@ fn main() {
 END
 
 # A call that's added to the package has to join that program.
-for call in $(sed -En 's/^pub (inline )?fn [A-Za-z.]*\.([a-z_]+)\(.*/\2/p' "$package/eventqueue.stet"); do
+calls=$(sed -En 's/^pub (inline )?fn [A-Za-z]+\.([a-z_]+)\(.*/\2/p' "$package/eventqueue.stet")
+for call in $calls; do
   grep -q "\.$call(" src/main.stet || { echo "the last program doesn't call $call"; exit 1; }
 done
