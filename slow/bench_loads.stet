@@ -3,7 +3,7 @@
 
 import random
 import ../bench/loads { Trace, periods, processor }
-import ./model/plain_list { PlainList }
+import ../test/model/plain_list { PlainList }
 
 fn plain_frames(frames: Int) -> Trace {
   var list = PlainList(loads.first_cycle), rng = random.new(1), trace = Trace {}
