@@ -171,3 +171,41 @@ test "at any column, the screen shows just the part of the sprite that's on it" 
   )
   expect picture_after_blit(u8(column)) == rows.join("\n")
 }
+
+test "a blit that starts during another takes its place" {
+  var handheld = Handheld(0xffff_fff0, [:blit(0), :play(0, 0), :blit(8), :halt])
+  expect handheld.trace(1000).join("\n") == """
+    0 processor  blit(0)
+    8 processor  play(0, 0)
+    8 sound      note over
+    10 blitter    row 1 of 4
+    16 processor  blit(8)
+    24 processor  halt
+    26 blitter    row 1 of 4
+    36 blitter    row 2 of 4
+    46 blitter    row 3 of 4
+    56 blitter    row 4 of 4
+    56 processor  end of program
+    """
+  expect handheld.blitter.picture() == """
+    .##.##...##.##..................
+    ........#######.................
+    .........#####..................
+    ...........#....................
+    """
+}
+
+test "a note that ends on an edge ends first, so the edge never comes" {
+  expect trace_of_program([:play(5, 10)]) == """
+    0 processor  play(5, 10)
+    5 sound      wave high
+    8 processor  end of program
+    10 sound      note over
+    """
+}
+
+test "a processor that halts with no blit to wake it goes no further" {
+  var handheld = Handheld(0xffff_fff0, [:halt, :blit(0)])
+  expect handheld.trace(1000) == ["0 processor  halt"]
+  expect not handheld.blitter.picture().contains("#")
+}

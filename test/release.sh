@@ -23,6 +23,11 @@ readme_example() {
 
 readme_example 3 | expect_release '100 scanline' '200 scanline'
 
+# The example of saving runs as it's shown, once the project may use its file.
+readme_example 2 >src/main.stet
+stet needs src/main.stet --fix
+readme_example 2 | expect_release '100 sample' '100 scanline'
+
 # The queue and its timers travel in a record, so the function that's given it has to ask.
 expect_release '100 sample' <<'END'
 must only panic explicitly

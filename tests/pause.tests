@@ -84,3 +84,12 @@ test "timers stay paused as the queue outgrows the small heap" {
   order = numbers.filter(number => not paused.has(number)) + paused
   expect rig.run(100) == order.map(number => "{number}@20").join(" ")
 }
+
+test "a copy of a queue keeps its own clock and pauses" {
+  var rig = new_rig()
+  rig.schedule([0], 100)
+  expect rig.run(30) == "" and rig.pause(0)
+  copied = copy rig
+  expect rig.resume(0) and rig.run(1000) == "0@100"
+  expect copied.queue.now == 30 and copied.left(0) == 70
+}

@@ -38,8 +38,8 @@ pub fn Rig.saved(edit self) -> List<u8> {
 
 pub fn hex(text: Str) -> List<u8> { codec.from_hex(text.replace(" ", "")) else panic("not hex") }
 
-pub fn state_of(numbers: [u32]) -> List<u8> {
-  var bytes = copy "EVQ1".bytes
+pub fn state_of(numbers: [u32], letters: Str = "EVQ1") -> List<u8> {
+  var bytes = copy letters.bytes
   for number in numbers { bytes.put_le32(number) }
   bytes
 }

@@ -295,3 +295,55 @@ test "an EVQ2 state can also be cut short, or have too many timers" {
   var larger = all_paused(5, 33)
   expect refusal_of(larger.saved()) == :too_many_timers
 }
+
+// What's added to a paused timer's cycles.
+const mark: u32 = 1 << 31
+
+// An EVQ1 state of two pending timers, and then an EVQ2 one from after the second was paused.
+fn two_states() -> List<u8> {
+  var rig = Rig(0, 2), buffer = List.filled(64, u8(0xff))
+  rig.schedule([0], 10)
+  rig.schedule([1], 20)
+  expect rig.queue.save(edit buffer, 0) == 32
+  expect rig.run(5) == "" and rig.pause(1)
+  expect rig.queue.save(edit buffer, 32) == 64
+  buffer
+}
+
+test "states of both kinds can share a buffer, and be loaded in turn" {
+  buffer = two_states()
+  expect buffer[..32] == state_of([0, 2, 2, 0, 10, 1, 20])
+  expect buffer[32..] == state_of([5, 2, 1, 0, 5, 1, mark + 15], "EVQ2")
+
+  var rig = Rig(0, 2)
+  expect rig.queue.load(buffer, 32) == 64 and rig.queue.now == 5
+  expect rig.queue.cycles_until(rig.timers[0]) == 5 and rig.left(1) == 15
+  expect rig.queue.load(buffer, 0) == 32 and rig.left(0) is none and rig.left(1) is none
+  expect rig.run(100) == "0@10 1@20"
+}
+
+test "loaded timers stay pending or paused as the queue outgrows the small heap" {
+  var rig = Rig(0, 90)
+  expect rig.queue.load(two_states(), 32) == 64
+  rig.timers.push(rig.queue.add_timer(90))
+  rig.schedule([90], 5)
+  expect rig.resume(1)
+  expect rig.run(100) == "0@10 90@10 1@20"
+}
+
+test "a state whose timers are all pending or paused has no padding" {
+  var rig = Rig(7, 3)
+  for number, delay in [0, 4, 9] { rig.schedule([number], delay) }
+  expect rig.pause(2) and rig.pause(0)
+  expect rig.saved() == state_of([7, 3, 1, 1, 4, 0, mark, 2, mark + 9], "EVQ2")
+}
+
+test "padding can follow the paused timers, but can't come between them" {
+  between = state_of([0, 3, 0, 0, mark + 5, 0, 0, 2, mark + 5], "EVQ2")
+  after = state_of([0, 3, 0, 0, mark + 5, 2, mark + 5, 0, 0], "EVQ2")
+  var rig = Rig(0, 3)
+  expect rig.queue.load(between, 0) fails :damaged
+  expect rig.queue.load(after, 0) == 40
+  expect rig.left(0) == 5 and rig.left(2) == 5
+  expect rig.left(1) is none and rig.queue.pending_count() == 0
+}
