@@ -263,8 +263,7 @@ A load replaces every deadline and pause, so a rule about one timer starts afres
 
 The first five are in proved.stet, and the rest are on the calls in eventqueue.stet. They cover both
 heaps, the move from one to the other, and the rare passes over a whole heap. turns.stet says what a
-heap means, and save_state.stet and saved_pauses.stet what the bytes mean. proofs/ has the
-invariants and lemmas.
+heap means, and state_meaning.stet what the bytes mean. proofs/ has the invariants and lemmas.
 
 ### Where the proofs stop
 - The rules are proved for sample types of event: Int, or a variant that holds a float or an array,

@@ -9,7 +9,7 @@ pub module
 import ./deadlines { Deadlines }
 import ./order { half_range }
 import ./pauses { Pauses }
-import ./save_state { counter_in, differs_only_in, entries_in, paused_in, size_of, timer_count_in }
+import ./save_state { counter_in, differs_only_in, paused_in, pending_in, size_of, timer_count_in }
 import ./turns { Turn }
 
 // The furthest ahead that a deadline can be, which is just under half the counter's range.
@@ -70,7 +70,8 @@ pub type EventQueue<Event: Plain> {
   events: List<Event>,
   deadlines: Deadlines,
   pauses: Pauses,
-  // Room for `load` to find a timer that's listed twice, without allocating or touching the heap.
+  // Room for `load` to mark a state's pending timers, without allocating or touching the heap. That
+  // finds one that's listed again, whether as pending or as paused.
   seen: List<Bool>,
 }
   claim @deadlines.is_valid(@now) and @deadlines.turns().size == @events.size
@@ -362,12 +363,7 @@ pub fn EventQueue.save(edit self, edit buffer: [u8], offset: Int) -> Int fails N
 
   size = @save_size()
   if not 0 <= offset <= buffer.size - size { fail NoRoom { size, offset } }
-  save_state.save(edit @deadlines, @now, u32(@events.size), edit buffer[offset..])
-  if @pauses.is_used {
-    proof save_state.paused_timers_fit((old @deadlines).turns(), @pauses.cycles_left)
-    save_state.add_paused(@pauses.cycles_left, edit buffer[offset..])
-  }
-
+  save_state.save(edit @deadlines, @pauses, @now, edit buffer[offset..])
   proof turns.renumbering_keeps_waits(@deadlines.turns(), (old @deadlines).turns(), @now)
   offset + size
 }
@@ -394,8 +390,7 @@ pub fn EventQueue.load(edit self, buffer: [u8], offset: Int) -> Int fails LoadEr
 
   state = buffer.slice(offset, buffer.size) else fail :not_a_save_state
   size = save_state.check(state, edit @seen)
-  @now = save_state.load(edit @deadlines, u32(@events.size), state)
-  save_state.load_paused(edit @pauses, state)
+  @now = save_state.load(edit @deadlines, edit @pauses, state)
   offset + size
 }
 
@@ -529,23 +524,25 @@ pub spec fn EventQueue.matches(self, state: [u8]) -> Bool {
 // The queue has the state's counter, and just the timers that it lists are pending, with those
 // waits and in that order.
 pub spec fn EventQueue.matches_pending(self, state: [u8]) -> Bool {
-  entries = entries_in(state)
+  entries = pending_in(state)
   @now == counter_in(state)
     and @pending_count() == entries.size
     and (every timer: Timer {
       @wait_of(timer) is none or any entry in entries { entry.timer == timer.number() }
     })
     and every at, entry in entries {
-      @wait_of(numbered(entry.timer)) == entry.wait and every earlier in 0..at {
-        @is_before(numbered(entries[earlier].timer), numbered(entry.timer))
-      }
+      not entry.is_paused
+        and @wait_of(numbered(entry.timer)) == entry.cycles
+        and every earlier in 0..at {
+          @is_before(numbered(entries[earlier].timer), numbered(entry.timer))
+        }
     }
 }
 
 // Just the timers that the state lists as paused are so, with those cycles left.
 pub spec fn EventQueue.matches_paused(self, state: [u8]) -> Bool {
   entries = paused_in(state)
-  (every entry in entries { @pause_of(numbered(entry.timer)) == entry.wait })
+  (every entry in entries { @pause_of(numbered(entry.timer)) == entry.cycles })
     and every timer: Timer {
       @pause_of(timer) is none or any entry in entries { entry.timer == timer.number() }
     }

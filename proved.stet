@@ -3,7 +3,7 @@
 
 import ./eventqueue { EventQueue, LoadError, NoRoom, OutOfRange, Timer, numbered }
 import ./save_state {
-  are_by_number, counter_in, entries_in, paused_in, same_contents_mean_same_bytes,
+  are_by_number, counter_in, paused_in, pending_in, same_contents_mean_same_bytes,
 }
 
 // It's as unlike an Int as an event can be, so that the queue's claims are proved for a second
@@ -73,9 +73,10 @@ spec fn PlainList.run_to(self, end: Int) -> PlainList {
 
 spec fn PlainList.load(self, state: [u8]) -> PlainList {
   now = Int(counter_in(state))
-  pending = entries_in(state)
-    .map(entry => Pending { timer: numbered(entry.timer), cycle: now + entry.wait })
-  paused = paused_in(state).map(entry => Paused { timer: numbered(entry.timer), left: entry.wait })
+  pending = pending_in(state)
+    .map(entry => Pending { timer: numbered(entry.timer), cycle: now + entry.cycles })
+  paused =
+    paused_in(state).map(entry => Paused { timer: numbered(entry.timer), left: entry.cycles })
   PlainList { ..self, now, pending, paused }
 }
 
@@ -393,15 +394,15 @@ proof fn in_step_means_same_entries(
   count: Int,
 ) {
   require are_in_step(a, b), a.matches_pending(a_state), b.matches_pending(b_state)
-  require 0 <= count <= entries_in(a_state).size
+  require 0 <= count <= pending_in(a_state).size
   decreases count
-  claim entries_in(a_state).size == entries_in(b_state).size
-  claim every at in 0..count { entries_in(a_state)[at] == entries_in(b_state)[at] }
+  claim pending_in(a_state).size == pending_in(b_state).size
+  claim every at in 0..count { pending_in(a_state)[at] == pending_in(b_state)[at] }
 
   if count > 0 {
     in_step_means_same_entries(a, b, a_state, b_state, count - 1)
-    x = numbered(entries_in(a_state)[count - 1].timer)
-    y = numbered(entries_in(b_state)[count - 1].timer)
+    x = numbered(pending_in(a_state)[count - 1].timer)
+    y = numbered(pending_in(b_state)[count - 1].timer)
     prove b.wait_of(x) is not none and a.wait_of(y) is not none
 
     // If the timers differed, each queue would put its own first, but they have the same order.

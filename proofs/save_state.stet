@@ -3,13 +3,13 @@
 part of save_state
 
 // All of the state is right but its entries.
-spec fn has_frame(state: [u8], now: u32, timer_count: Int, pending: Int) -> Bool {
-  has_magic(state)
-    and state[3] == '1'
+spec fn has_frame(state: [u8], now: u32, timer_count: Int, pending: Int, listed: Int) -> Bool {
+  has_letters(state)
+    and (state[3] == '2') == (listed > pending)
     and counter_in(state) == now
     and timer_count_in(state) == timer_count
-    and entries_in(state).size == pending
-    and is_padded(state, pending)
+    and pending_in(state).size == pending
+    and is_padded(state, listed)
 }
 
 // The earliest of `all` have been listed, in order, and the rest are `left`.
@@ -29,13 +29,13 @@ spec fn lists_the_earliest(entries: [Entry], all: [Turn?], left: [Turn?], now: u
 
 proof fn listing_the_first(entries: [Entry], entry: Entry, all: [Turn?], left: [Turn?], now: u32) {
   require lists_the_earliest(entries, all, left, now), is_first(left, entry.timer, now)
-  require left[entry.timer]?.wait(now) == entry.wait
+  require left[entry.timer]?.wait(now) == entry.cycles, not entry.is_paused
   claim lists_the_earliest(entries + [entry], all, left.with_item_at(entry.timer, none), now)
 }
 
 proof fn a_listing_is_possible(entries: [Entry], turns: [Turn?], now: u32) {
-  require is_listing(entries, turns, now), are_ahead_of(turns, now)
-  claim are_possible(entries, turns.size)
+  require lists_pending(entries, turns, now), are_ahead_of(turns, now)
+  claim can_be_pending(entries, turns.size)
 }
 
 proof fn scheduling_the_next(
@@ -45,20 +45,20 @@ proof fn scheduling_the_next(
   before: [Turn?],
   now: u32,
 ) {
-  require 0 <= number < entries.size, are_possible(entries, before.size)
-  require is_listing(entries[..number], before, now)
+  require 0 <= number < entries.size, can_be_pending(entries, before.size)
+  require lists_pending(entries[..number], before, now)
 
   entry = entries[number]
 
-  require is_scheduling(after, before, entry.timer, now +% entry.wait)
+  require is_scheduling(after, before, entry.timer, now +% entry.cycles)
 
-  claim is_listing(entries[..number + 1], after, now)
+  claim lists_pending(entries[..number + 1], after, now)
 
-  scheduling_counts_once(after, before, entry.timer, now +% entry.wait)
+  scheduling_counts_once(after, before, entry.timer, now +% entry.cycles)
 }
 
 proof fn one_listing_means_one_order(entries: [Entry], a: [Turn?], b: [Turn?], now: u32) {
-  require a.size == b.size, is_listing(entries, a, now), is_listing(entries, b, now)
+  require a.size == b.size, lists_pending(entries, a, now), lists_pending(entries, b, now)
   claim is_renumbering(a, b)
 }
 
@@ -70,10 +70,15 @@ spec fn marks_the_timers(marks: [Bool], entries: [Entry]) -> Bool {
 
 spec fn paused_count(cycles_left: [Delay?]) -> Int { cycles_left.count(left => left is not none) }
 
-// No timer is both pending and paused, so the padding has room for those that are paused.
-internal proof fn paused_timers_fit(turns: [Turn?], cycles_left: [Delay?]) {
-  require cycles_left.size == turns.size
-  require every timer in 0..turns.size { cycles_left[timer] is none or turns[timer] is none }
+// No timer is both pending and paused.
+spec fn are_apart(turns: [Turn?], cycles_left: [Delay?]) -> Bool {
+  cycles_left.size == turns.size
+    and every timer in 0..turns.size { cycles_left[timer] is none or turns[timer] is none }
+}
+
+// So a state has room for an entry for each of them.
+proof fn paused_timers_fit(turns: [Turn?], cycles_left: [Delay?]) {
+  require are_apart(turns, cycles_left)
   claim pending_count(turns) + paused_count(cycles_left) <= turns.size
 
   if turns.size > 0 {
@@ -81,10 +86,13 @@ internal proof fn paused_timers_fit(turns: [Turn?], cycles_left: [Delay?]) {
   }
 }
 
-proof fn padding_ends_the_paused(state: [u8], paused: [Entry]) {
-  require has_marked(state, entries_in(state).size, paused)
-  require is_padded(state, entries_in(state).size + paused.size)
-  claim paused_in(state) == paused
+proof fn padding_ends_the_paused(state: [u8], listed: Int) {
+  pending = pending_in(state).size
+
+  require pending <= listed, is_padded(state, listed)
+  require every entry in entries_between(state, pending, listed) { entry.is_paused }
+
+  claim paused_in(state) == entries_between(state, pending, listed)
 }
 
 internal proof fn one_order_by_number(a: [Entry], b: [Entry]) {
@@ -104,11 +112,11 @@ internal proof fn one_order_by_number(a: [Entry], b: [Entry]) {
 internal proof fn same_contents_mean_same_bytes(a: [u8], b: [u8], timer_count: Int) {
   require refusal(a, timer_count) is none, refusal(b, timer_count) is none
   require a.size == size_of(a), b.size == size_of(b), a.size == b.size
-  require counter_in(a) == counter_in(b), entries_in(a) == entries_in(b)
+  require counter_in(a) == counter_in(b), pending_in(a) == pending_in(b)
   require paused_in(a) == paused_in(b)
   claim a == b
 
-  pending = entries_in(a).size
+  pending = pending_in(a).size
   listed = pending + paused_in(a).size
   prove every number in 0..listed { entry_in(a, number) == entry_in(b, number) } by {
     prove number < pending or paused_in(a)[number - pending] == paused_in(b)[number - pending]
