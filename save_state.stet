@@ -13,8 +13,7 @@ import ./eventqueue { LoadError }
 import ./order { Delay }
 import ./pauses { Pauses }
 import ./turns {
-  Turn, are_ahead_of, is_first, is_renumbering, is_scheduling, pending_count,
-  scheduling_counts_once,
+  Turn, is_first, is_renumbering, is_scheduling, pending_count, scheduling_counts_once,
 }
 
 // A state begins with one of these, which says whether any of its timers is paused.
@@ -79,8 +78,9 @@ internal fn save(edit deadlines: Deadlines, pauses: Pauses, now: u32, edit state
   claim never panics
   claim terminates
 
-  proof valid_turns(deadlines, now)
+  // No timer is both pending and paused, so the state has room for all the entries.
   proof paused_timers_fit(all, pauses.cycles_left)
+
   pending = u32(deadlines.size())
   write_pending(edit state, edit deadlines, now, pending)
   spec pending_entries = entries_between(state, 0, pending)
@@ -90,7 +90,6 @@ internal fn save(edit deadlines: Deadlines, pauses: Pauses, now: u32, edit state
   prove pending_in(state) == pending_entries
   proof padding_ends_the_paused(state, listed)
   prove paused_in(state) == paused_entries
-  proof a_listing_is_possible(pending_in(state), all, now)
   schedule_pending(edit deadlines, state, now, pending)
   proof one_listing_means_one_order(pending_in(state), deadlines.turns(), all, now)
 }
@@ -145,15 +144,12 @@ fn write_paused(edit state: [u8], pending: u32, pauses: Pauses) -> u32 {
   var number = pending
   for timer, left in pauses.cycles_left {
     invariant number == pending + paused_count(all[..timer])
-    invariant differs_only_in(state, old state, size_for(pending), size_for(number))
     invariant are_by_number(entries_between(state, pending, number))
     invariant lists_paused(entries_between(state, pending, number), all[..timer])
 
-    spec listed = entries_between(state, pending, number)
     entry = Entry { timer: u32(timer), cycles: left else continue, is_paused: true }
     write_entry(edit state, number, entry)
     number += 1
-    prove entries_between(state, pending, number) == listed + [entry]
   }
 
   number
@@ -268,7 +264,6 @@ fn end_of_paused(state: [u8], pending: u32, timer_count: u32, seen: [Bool]) -> u
 
   var lowest_timer: u32 = 0
   for number in pending..timer_count {
-    invariant number - pending <= paused.size
     invariant can_be_paused(paused[..number - pending], pending_in(state), timer_count)
     invariant lowest_timer
       == if number == pending { 0 } else { paused[number - pending - 1].timer + 1 }

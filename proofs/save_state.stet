@@ -33,11 +33,6 @@ proof fn listing_the_first(entries: [Entry], entry: Entry, all: [Turn?], left: [
   claim lists_the_earliest(entries + [entry], all, left.with_item_at(entry.timer, none), now)
 }
 
-proof fn a_listing_is_possible(entries: [Entry], turns: [Turn?], now: u32) {
-  require lists_pending(entries, turns, now), are_ahead_of(turns, now)
-  claim can_be_pending(entries, turns.size)
-}
-
 proof fn scheduling_the_next(
   entries: [Entry],
   number: Int,
@@ -76,7 +71,6 @@ spec fn are_apart(turns: [Turn?], cycles_left: [Delay?]) -> Bool {
     and every timer in 0..turns.size { cycles_left[timer] is none or turns[timer] is none }
 }
 
-// So a state has room for an entry for each of them.
 proof fn paused_timers_fit(turns: [Turn?], cycles_left: [Delay?]) {
   require are_apart(turns, cycles_left)
   claim pending_count(turns) + paused_count(cycles_left) <= turns.size
@@ -118,9 +112,7 @@ internal proof fn same_contents_mean_same_bytes(a: [u8], b: [u8], timer_count: I
 
   pending = pending_in(a).size
   listed = pending + paused_in(a).size
-  prove every number in 0..listed { entry_in(a, number) == entry_in(b, number) } by {
-    prove number < pending or paused_in(a)[number - pending] == paused_in(b)[number - pending]
-  }
+  prove every number in 0..listed { entry_in(a, number) == entry_in(b, number) }
 
   end = 16 + 8 * listed
   prove every at in 4..end { a[at] == b[at] } by {
