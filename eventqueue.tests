@@ -1,93 +1,85 @@
 import sim
 import tasks
+import ./tests/rig { Rig }
 
 type Device = cpu | sound | blitter
 
-data Rig { queue: EventQueue<Device>, cpu: Timer, sound: Timer, blitter: Timer }
-
 // Each test runs far from the wrap, across it, and across the middle of the range.
-fn new_rig() -> Rig {
-  var queue = EventQueue<Device>.new(each(u32(0), 0xffff_fff0, 0x7fff_fff0))
-  cpu = queue.add_timer(:cpu)
-  sound = queue.add_timer(:sound)
-  blitter = queue.add_timer(:blitter)
-  Rig { queue, cpu, sound, blitter }
-}
-
-// Lists what fires, each with the cycles since this call began.
-fn Rig.run(edit self, cycles: Int) -> Text {
-  var left = cycles, fired = List<Text>()
-  while @queue.advance(edit left) is some(device) { fired.push("{device.name}@{cycles - left}") }
-  fired.join(" ")
-}
+fn each_start() -> u32 { each(u32(0), 0xffff_fff0, 0x7fff_fff0) }
 
 test "events fire once, on their exact cycle" {
-  var rig = new_rig()
-  start = rig.queue.now
-  rig.queue.schedule_in(rig.cpu, 30)
-  rig.queue.schedule_in(rig.sound, 10)
-  rig.queue.schedule_at(rig.blitter, start +% 20)
+  start = each_start()
+  var rig = Rig(start, 3)
+  rig.schedule([0], 30)
+  rig.schedule([1], 10)
+  rig.queue.schedule_at(rig.timers[2], start +% 20)
   expect rig.queue.cycles_until_next() == 10 and rig.queue.pending_count() == 3
   expect rig.run(9) == ""
-  expect rig.run(1) == "sound@1"
-  expect rig.queue.cycles_until(rig.sound) is none and rig.queue.cycles_until(rig.cpu) == 20
-  expect rig.run(100) == "blitter@10 cpu@20"
+  expect rig.run(1) == "1@{start +% 10}"
+  expect rig.queue.cycles_until(rig.timers[1]) is none
+  expect rig.queue.cycles_until(rig.timers[0]) == 20
+  expect rig.run(100) == "2@{start +% 20} 0@{start +% 30}"
   expect rig.queue.now == start +% 110 and rig.queue.cycles_until_next() is none
 }
 
 test "events that are due together fire in the order that they were scheduled" {
-  var rig = new_rig()
-  rig.queue.schedule_in(rig.blitter, 40)
+  var rig = Rig(each_start(), 3)
+  due = rig.queue.now +% 40
+  rig.schedule([2], 40)
   expect rig.run(25) == ""
-  rig.queue.schedule_in(rig.cpu, 15)
-  rig.queue.schedule_in(rig.sound, 15)
-  expect rig.run(15) == "blitter@15 cpu@15 sound@15"
+  rig.schedule([0, 1], 15)
+  expect rig.run(15) == "2@{due} 0@{due} 1@{due}"
 }
 
 test "a rescheduled event counts as new, even if its deadline is the same" {
-  var rig = new_rig()
-  for timer in [rig.cpu, rig.sound, rig.blitter, rig.cpu] { rig.queue.schedule_in(timer, 20) }
-  expect rig.run(99) == "sound@20 blitter@20 cpu@20"
+  var rig = Rig(each_start(), 3)
+  due = rig.queue.now +% 20
+  rig.schedule([0, 1, 2, 0], 20)
+  expect rig.run(99) == "1@{due} 2@{due} 0@{due}"
 }
 
 test "a handler can cancel an event that's due on the same cycle, or add one behind it" {
-  var rig = new_rig(), left = 20
-  for timer in [rig.cpu, rig.sound, rig.blitter] { rig.queue.schedule_in(timer, 20) }
-  expect rig.queue.advance(edit left) == :cpu
-  expect not rig.queue.cancel(rig.cpu)
-  rig.queue.schedule_in(rig.cpu, 0)
-  expect rig.queue.cancel(rig.sound) and not rig.queue.cancel(rig.sound)
-  expect rig.run(0) == "blitter@0 cpu@0"
+  var rig = Rig(each_start(), 3), left = 20
+  due = rig.queue.now +% 20
+  rig.schedule([0, 1, 2], 20)
+  expect rig.queue.advance(edit left) == 0
+  expect not rig.cancel(0)
+  rig.schedule([0], 0)
+  expect rig.cancel(1) and not rig.cancel(1)
+  expect rig.run(0) == "2@{due} 0@{due}"
   expect rig.run(1 << 33) == ""
 }
 
 test "a refused deadline leaves the old one, and its place in a tie" {
-  var rig = new_rig()
-  rig.queue.schedule_in(rig.cpu, 20)
-  rig.queue.schedule_in(rig.sound, 20)
+  var rig = Rig(each_start(), 3)
+  (timer, due) = (rig.timers[0], rig.queue.now +% 20)
+  rig.schedule([0, 1], 20)
   delay = each(1 << 31, (1 << 32) + 5, Int.max_value(), -1, Int.min_value())
-  expect rig.queue.schedule_in(rig.cpu, delay) fails OutOfRange { .. }
-  expect rig.queue.schedule_at(rig.cpu, rig.queue.now +% 0x8000_0000) fails OutOfRange { .. }
-  expect rig.queue.schedule_at(rig.cpu, rig.queue.now -% 1) fails OutOfRange { delay: 0xffff_ffff }
-  expect rig.run(99) == "cpu@20 sound@20"
+  expect rig.queue.schedule_in(timer, delay) fails OutOfRange { .. }
+  expect rig.queue.schedule_at(timer, rig.queue.now +% 0x8000_0000) fails OutOfRange { .. }
+  expect rig.queue.schedule_at(timer, rig.queue.now -% 1) fails OutOfRange { delay: 0xffff_ffff }
+  expect rig.run(99) == "0@{due} 1@{due}"
 }
 
 expect "{OutOfRange { delay: -1 }}" == "a deadline has to be 0 to 2147483647 cycles ahead, not -1"
 
 test "the furthest deadline is accepted, and comes after one that's due now" {
-  var rig = new_rig()
-  rig.queue.schedule_in(rig.cpu, max_delay)
-  rig.queue.schedule_at(rig.blitter, rig.queue.now +% 0x7fff_ffff)
-  rig.queue.schedule_in(rig.sound, 0)
-  expect rig.run(Int.max_value()) == "sound@0 cpu@2147483647 blitter@2147483647"
+  start = each_start()
+  furthest = start +% 0x7fff_ffff
+  var rig = Rig(start, 3)
+  rig.schedule([0], max_delay)
+  rig.queue.schedule_at(rig.timers[2], furthest)
+  rig.schedule([1], 0)
+  expect rig.run(Int.max_value()) == "1@{start} 0@{furthest} 2@{furthest}"
 }
 
 test "a past cycle is refused up to half the range back, and then reads as a future one" {
-  var rig = new_rig()
-  half_back = rig.queue.now -% 0x8000_0000
-  expect rig.queue.schedule_at(rig.cpu, half_back) fails OutOfRange { delay: 0x8000_0000 }
-  rig.queue.schedule_at(rig.cpu, half_back -% 1)
-  expect rig.run(1 << 32) == "cpu@2147483647"
+  start = each_start()
+  half_back = start -% 0x8000_0000
+  var rig = Rig(start, 3)
+  expect rig.queue.schedule_at(rig.timers[0], half_back) fails OutOfRange { delay: 0x8000_0000 }
+  rig.queue.schedule_at(rig.timers[0], half_back -% 1)
+  expect rig.run(1 << 32) == "0@{start +% 0x7fff_ffff}"
 }
 
 test "a queue with no timers still keeps time" {
@@ -96,14 +88,14 @@ test "a queue with no timers still keeps time" {
   expect left == 0 and queue.now == 7
 }
 
-test "a copy of a queue is a save state, with few timers or many" {
-  var rig = new_rig()
-  for _ in 0..each(0, 100) { _ = rig.queue.add_timer(:blitter) }
-  for timer in [rig.sound, rig.cpu] { rig.queue.schedule_in(timer, 20) }
-  saved = rig.queue
-  expect rig.run(50) == "sound@20 cpu@20"
-  rig.queue = saved
-  expect rig.run(50) == "sound@20 cpu@20"
+test "a queue can be rewound to a copy, with few timers or many" {
+  var rig = Rig(each_start(), each(3, 103))
+  due = rig.queue.now +% 20
+  rig.schedule([1, 0], 20)
+  copied = rig.queue
+  expect rig.run(50) == "1@{due} 0@{due}"
+  rig.queue = copied
+  expect rig.run(50) == "1@{due} 0@{due}"
 }
 
 test "a queue has just the timers whose numbers it has reached, whatever they're doing" {

@@ -66,7 +66,7 @@ test "scheduling or canceling ends a pause, but a refused deadline doesn't" {
   expect rig.left(0) == 40
   if each(true, false) { rig.schedule([0], 5) } else { rig.queue.schedule_at(rig.timers[0], 5) }
   expect not rig.resume(0)
-  expect not rig.queue.cancel(rig.timers[1]) and not rig.resume(1)
+  expect not rig.cancel(1) and not rig.resume(1)
   expect rig.run(100) == "0@5"
   expect not rig.resume(0)
 }

@@ -1,4 +1,4 @@
-// A queue with numbered timers, which the tests in this folder share.
+// A queue with numbered timers, which the tests of its calls share.
 
 import codec
 import eventqueue { EventQueue, Timer }
@@ -16,6 +16,8 @@ pub fn Rig.schedule(edit self, numbers: [Int], delay: Int) {
   for number in numbers { @queue.schedule_in(@timers[number], delay) }
 }
 
+pub fn Rig.cancel(edit self, number: Int) -> Bool { @queue.cancel(@timers[number]) }
+
 pub fn Rig.pause(edit self, number: Int) -> Bool { @queue.pause(@timers[number]) }
 
 pub fn Rig.resume(edit self, number: Int) -> Bool { @queue.resume(@timers[number]) }
@@ -24,8 +26,13 @@ pub fn Rig.left(self, number: Int) -> Int? { @queue.paused_cycles_left(@timers[n
 
 // Lists what fires, each with the counter's reading.
 pub fn Rig.run(edit self, cycles: Int) -> Text {
+  began = @queue.now
   var left = cycles, fired = List<Text>()
-  while @queue.advance(edit left) is some(event) { fired.push("{event}@{@queue.now}") }
+  while @queue.advance(edit left) is some(event) {
+    expect cycles - left == @queue.now -% began
+    fired.push("{event}@{@queue.now}")
+  }
+
   fired.join(" ")
 }
 

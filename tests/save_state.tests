@@ -33,7 +33,7 @@ test "another history that ends the same way saves the same bytes" {
   expect rig.run(8_589_934_580) == ""
   rig.schedule([0, 1, 2], 16)
   expect rig.run(6) == ""
-  expect rig.queue.cancel(rig.timers[1])
+  expect rig.cancel(1)
   rig.schedule([0], 10)
   expect rig.saved() == sample()
 }
@@ -219,7 +219,7 @@ test "once no timer is paused, a queue saves EVQ1 again" {
   rig.schedule([1], 5)
   expect rig.pause(0) and rig.pause(1) and rig.pause(2)
   rig.schedule([2], 10)
-  expect rig.resume(0) and not rig.queue.cancel(rig.timers[1])
+  expect rig.resume(0) and not rig.cancel(1)
   expect rig.saved() == sample()
 }
 
