@@ -121,31 +121,61 @@ test "rewinding to before a pause ends it" {
   pair.finish()
 }
 
+// How often a long run takes each kind of step, compared with the others.
+data Mix {
+  schedule_in: Size = 0,
+  schedule_at: Size = 0,
+  cancel: Size = 0,
+  advance: Size = 0,
+  add_timer: Size = 0,
+  save: Size = 0,
+  rewind: Size = 0,
+  pause: Size = 0,
+  resume: Size = 0,
+}
+
+fn Mix.random_step(self, edit rng: random.Rng, grid: Int) -> Step {
+  pick = u8.wrap(rng.next())
+  span = max(rng.below(9) * grid - Int(rng.chance(0.2)), 0)
+  shares: List<(Size, Step)> = [
+    (@schedule_in, :schedule_in(pick, span)),
+    (@schedule_at, :schedule_at(pick, u32(span))),
+    (@cancel, :cancel(pick)),
+    (@advance, :advance(span)),
+    (@add_timer, :add_timer),
+    (@save, :save),
+    (@rewind, :rewind(pick)),
+    (@pause, :pause(pick)),
+    (@resume, :resume(pick)),
+  ]
+
+  steps = shares.flat_map(((share, step)) => List.filled(share, step))
+  steps[rng.below(steps.size)]
+}
+
 // Generated lists are too short to fill the heap, so these runs are long. Their spans fall on a
 // coarse grid, which makes ties common. With the widest grid, the counter wraps every few firings
 // and deadlines land on both sides of the limit.
-test "long runs with many ties and wraps agree with the plain list" (seed: u64) {
+fn long_run(seed: u64, mix: Mix) {
   var rng = random.new(seed)
   grid = [1, 1000, 1 << 28][rng.below(3)]
   var pair = Pair(0 -% u32(rng.below(8 * grid)), rng.between(1, 120))
-  kinds = each(10, 14)  // The last four pause and resume.
-  for _ in 0..600 {
-    pick = u8.wrap(rng.next())
-    span = max(rng.below(9) * grid - Int(rng.chance(0.2)), 0)
-    pair.apply(match rng.below(kinds) {
-      0..=3 => :schedule_in(pick, span)
-      4..=5 => :schedule_at(pick, u32(span))
-      6 => :cancel(pick)
-      7..=9 => :advance(span)
-      10..=11 => :pause(pick)
-      else => :resume(pick)
-    })
-  }
-
+  for _ in 0..600 { pair.apply(mix.random_step(edit rng, grid)) }
   pair.finish()
 }
 
-// The queue changes to another heap at its 91st timer, and starts on more leaves at its 59th.
+test "long runs with many ties and wraps agree with the plain list" (seed: u64) {
+  mix = Mix { schedule_in: 4, schedule_at: 2, cancel: 1, advance: 3 }
+  long_run(seed, each(mix, Mix { ..mix, pause: 2, resume: 2 }))
+}
+
+// Timers are added on the way, so a state from the small heap is often loaded into the large one.
+test "long runs with saves and rewinds agree with the plain list" (seed: u64) {
+  mix = Mix { schedule_in: 25, cancel: 3, advance: 7, add_timer: 2, save: 2, rewind: 1 }
+  long_run(seed, each(mix, Mix { ..mix, pause: 6, resume: 6 }))
+}
+
+// The queue moves to the large heap at its 91st timer, and starts on more leaves at its 59th.
 test "timers can be added while others are pending, tied or have just fired" (seed: u64) {
   var rng = random.new(seed)
   grid = [1, 1 << 28][rng.below(2)]
@@ -157,30 +187,6 @@ test "timers can be added while others are pending, tied or have just fired" (se
 
     if rng.chance(0.5) { pair.apply(:advance(grid)) }
     pair.apply(:add_timer)
-  }
-
-  pair.finish()
-}
-
-// Timers are added on the way, so a state from the small heap is often loaded into the large one.
-test "long runs with saves and rewinds agree with the plain list" (seed: u64) {
-  var rng = random.new(seed)
-  grid = [1, 1000, 1 << 28][rng.below(3)]
-  var pair = Pair(0 -% u32(rng.below(8 * grid)), rng.between(1, 120))
-  kinds = each(40, 52)  // The last twelve pause and resume.
-  for _ in 0..600 {
-    pick = u8.wrap(rng.next())
-    span = max(rng.below(9) * grid - Int(rng.chance(0.2)), 0)
-    pair.apply(match rng.below(kinds) {
-      0..=24 => :schedule_in(pick, span)
-      25..=27 => :cancel(pick)
-      28..=34 => :advance(span)
-      35..=36 => :add_timer
-      37..=38 => :save
-      39 => :rewind(pick)
-      40..=45 => :pause(pick)
-      else => :resume(pick)
-    })
   }
 
   pair.finish()
@@ -201,7 +207,7 @@ fn random_pair(edit rng: random.Rng, timer_count: Int) -> Pair {
   pair
 }
 
-// Random bytes would never get past EVQ1, so this changes a few numbers of a real state.
+// Random bytes would never get past the letters, so this changes a few numbers of a real state.
 test "another queue's state, changed or not, loads or is refused as the plain list says" (
   seed: u64,
 ) {
