@@ -21,11 +21,18 @@ test "a state has the counter, and the pending timers in firing order" {
   expect empty.saved() == hex("45565131 07000000 00000000 00000000")
 }
 
-test "a queue can be saved in the middle of a tie, and goes on as it would have" {
-  var rig = sample_rig(), left = 100
-  expect rig.queue.advance(edit left) == 2
-  expect rig.saved() == state_of([4, 3, 1, 0, 0, 0, 0, 0, 0])
-  expect rig.run(left) == "0@4"
+test "a save in the middle of a tie has just the rest of it, and the saver goes on" {
+  var loaded = Rig(0, 3)
+  _ = loaded.queue.load(sample(), 0)
+  var saver = each(sample_rig(), loaded), left = 100
+  expect saver.queue.advance(edit left) == 2
+  bytes = saver.saved()
+  expect bytes == state_of([4, 3, 1, 0, 0, 0, 0, 0, 0])
+  expect saver.run(left) == "0@4"
+
+  var loader = Rig(0, 3)
+  _ = loader.queue.load(bytes, 0)
+  expect loader.run(0) == "0@4" and loader.queue.pending_count() == 0
 }
 
 test "another history that ends the same way saves the same bytes" {
@@ -68,17 +75,6 @@ test "loading replaces the counter and the deadlines, and later events go behind
   expect rig.run(100) == "2@4 0@4 1@4"
 }
 
-test "a state from the middle of a tie has just the rest of it" {
-  var saver = Rig(0, 3), loader = Rig(0, 3), left = 100
-  _ = saver.queue.load(sample(), 0)
-  expect saver.queue.advance(edit left) == 2
-  bytes = saver.saved()
-  expect bytes == state_of([4, 3, 1, 0, 0, 0, 0, 0, 0])
-  expect saver.run(left) == "0@4"
-  _ = loader.queue.load(bytes, 0)
-  expect loader.run(0) == "0@4" and loader.queue.pending_count() == 0
-}
-
 test "each timer keeps its own event" {
   var queue = EventQueue<Char>.new(), left = 10
   for event in "abc".chars { _ = queue.add_timer(event) }
@@ -110,20 +106,33 @@ test "a state with no timers sets the clock, and leaves every timer idle" {
   expect rig.queue.now == 7 and rig.run(1 << 32) == ""
 }
 
-// The sample, with the 32-bit number at one offset replaced.
-fn sample_with(at: Int, number: u32) -> List<u8> {
-  var bytes = sample()
+// The bytes, with the 32-bit number at one offset replaced.
+fn with_number(take bytes: List<u8>, at: Int, number: u32) -> List<u8> {
   bytes.store_le32(at, number)
   bytes
 }
 
-// Also expects that the refusal changes nothing, and doesn't spoil the next load.
+// Every timer is paused, with this many cycles left.
+fn all_paused(timer_count: Int, cycles: Int) -> Rig {
+  var rig = Rig(500, timer_count)
+  for number in 0..timer_count {
+    rig.schedule([number], cycles)
+    expect rig.pause(number)
+  }
+
+  rig
+}
+
+// Why a queue of four timers refuses the bytes. Also expects that this changes nothing, whether the
+// queue's own timers are pending or paused, and that it doesn't spoil the next load.
 fn refusal_of(buffer: [u8], offset: Int = 0) -> LoadError? {
-  var rig = Rig(0, 4)
-  rig.schedule([3, 1], 20)
+  var tied = Rig(0, 4)
+  tied.schedule([3, 1], 20)
+  (loader, firings) = each((tied, "3@20 1@20"), (all_paused(4, 33), ""))
+  var rig = loader
   before = rig.saved()
   _ = rig.queue.load(buffer, offset) catch LoadError(reason) {
-    expect rig.saved() == before and rig.run(20) == "3@20 1@20"
+    expect rig.saved() == before and rig.run(20) == firings
     expect rig.queue.load(sample(), 0) == 40
     return reason
   }
@@ -131,11 +140,11 @@ fn refusal_of(buffer: [u8], offset: Int = 0) -> LoadError? {
   none
 }
 
-test "bytes without EVQ1 at the offset aren't a save state" {
-  expect refusal_of(sample()[..each(0..4)]) == :not_a_save_state
-  var changed = sample()
-  changed[each(0..4)] ^= 1
-  expect refusal_of(changed) == :not_a_save_state
+test "bytes with neither EVQ1 nor EVQ2 at the offset aren't a save state" {
+  var bytes = each(sample(), paused_sample())
+  expect refusal_of(bytes[..each(0..4)]) == :not_a_save_state
+  bytes[each(0..4)] ^= 1
+  expect refusal_of(bytes) == :not_a_save_state
 }
 
 test "an offset that's wrong or outside the buffer has no save state" {
@@ -150,7 +159,7 @@ test "a state without all its bytes is cut short" {
 }
 
 test "a huge number of timers is cut short, even if its size would wrap in 32 bits" {
-  expect refusal_of(sample_with(8, each(u32(4_294_967_295), 1 << 29))) == :cut_short
+  expect refusal_of(with_number(sample(), 8, each(u32(4_294_967_295), 1 << 29))) == :cut_short
 }
 
 test "too many timers is reported ahead of damage" {
@@ -159,13 +168,13 @@ test "too many timers is reported ahead of damage" {
 
 test "a state that no queue could have saved is damaged" {
   // The number pending. With 1, the second entry is padding, and with 3, the padding is an entry.
-  expect refusal_of(sample_with(12, each(u32(1), 3, 4, 4_294_967_295))) == :damaged
+  expect refusal_of(with_number(sample(), 12, each(u32(1), 3, 4, 4_294_967_295))) == :damaged
 
   // The second entry's timer. The queue has a timer 3, but the state doesn't.
-  expect refusal_of(sample_with(24, each(u32(2), 3, 4_294_967_295))) == :damaged
+  expect refusal_of(with_number(sample(), 24, each(u32(2), 3, 4_294_967_295))) == :damaged
 
   // The second entry's wait.
-  expect refusal_of(sample_with(28, each(u32(9), 2_147_483_648))) == :damaged
+  expect refusal_of(with_number(sample(), 28, each(u32(9), 2_147_483_648))) == :damaged
 }
 
 test "a state with any padding that isn't zero is damaged" {
@@ -180,7 +189,7 @@ test "a timer that's listed twice is found with another in between" {
 
 test "the longest wait loads" {
   var rig = Rig(0, each(4, 91))
-  expect rig.queue.load(sample_with(28, 2_147_483_647), 0) == 40
+  expect rig.queue.load(with_number(sample(), 28, 2_147_483_647), 0) == 40
   expect rig.run(1 << 32) == "2@4 0@2147483641"
 }
 
@@ -223,17 +232,6 @@ test "once no timer is paused, a queue saves EVQ1 again" {
   expect rig.saved() == sample()
 }
 
-// Every timer is paused, with this many cycles left.
-fn all_paused(timer_count: Int, cycles: Int) -> Rig {
-  var rig = Rig(500, timer_count)
-  for number in 0..timer_count {
-    rig.schedule([number], cycles)
-    expect rig.pause(number)
-  }
-
-  rig
-}
-
 test "loading brings back just the timers that were paused" {
   var rig = all_paused(each(4, 90, 91), 33)
   expect rig.resume(3)
@@ -255,25 +253,15 @@ test "a state can have every timer paused, for the longest delay" {
   for number in 0..saver.timers.size { expect loader.left(number) == 2_147_483_647 }
 }
 
-// Why a queue refuses the paused sample with one number replaced. Its own pauses have to stay.
-fn paused_refusal(at: Int, number: u32) -> LoadError? {
-  var rig = all_paused(4, 33), bytes = paused_sample()
-  bytes.store_le32(at, number)
-  before = rig.saved()
-  expect rig.queue.load(bytes, 0) fails _
-  expect rig.saved() == before
-  refusal_of(bytes)
-}
-
 test "paused timers that no queue could have saved are damage" {
   // The number pending. With 0, the pending timer is padding, and with 2, a paused one is pending.
-  expect paused_refusal(12, each(u32(0), 2)) == :damaged
+  expect refusal_of(with_number(paused_sample(), 12, each(u32(0), 2))) == :damaged
 
   // The second paused timer is listed twice, is also pending, or isn't in the state.
-  expect paused_refusal(32, each(u32(0), 2, 4)) == :damaged
+  expect refusal_of(with_number(paused_sample(), 32, each(u32(0), 2, 4))) == :damaged
 
   // Either one has lost its mark, or the padding isn't zero.
-  expect paused_refusal(each(28, 36, 40, 44), 1) == :damaged
+  expect refusal_of(with_number(paused_sample(), each(28, 36, 40, 44), 1)) == :damaged
 }
 
 test "paused timers that are out of order are damage" {
