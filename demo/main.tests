@@ -1,12 +1,23 @@
-// Runs the handheld for at least 200 cycles, `slice` at a time. The trace counts from `start`.
-fn trace_of(start: u32, slice: u8) -> List<Text> {
-  require slice > 0
+const near_wrap: u32 = 0xffff_fff0
 
-  var handheld = Handheld(start), lines = List<Text>()
-  for _ in 0..200 / Int(slice) + 1 {
-    handheld.run(slice, (now, line) => lines.push("{now -% start} {line}"))
+// Runs the handheld for `cycles`, a number of times over, and lists its events with their cycles
+// from the start of the first run.
+fn Handheld.trace(edit self, cycles: Int, runs: Int = 1) -> List<Text> {
+  start = @queue.now
+  var lines = List<Text>(), last = start, in_this_cycle = 0
+  for _ in 0..runs {
+    @run(cycles, (now, line) => {
+      in_this_cycle = if now == last { in_this_cycle + 1 } else { 1 }
+      last = now
+
+      // Each of the four timers fires once in a cycle at most, except that a blit that ends can
+      // wake the processor again, and it can then play a note of no length.
+      if in_this_cycle > 6 { panic("the clock is stuck at {now -% start}, on {line}") }
+      lines.push("{now -% start} {line}")
+    })
   }
 
+  expect @queue.now == start +% u32(cycles * runs)
   lines
 }
 
@@ -35,7 +46,9 @@ const expected_trace = """
   """
 
 test "the devices act alike wherever the wrap falls, and however the run is sliced" {
-  expect trace_of(0 -% u32(each(0..100)), each(u8(1), 7, 48, 255)).join("\n") == expected_trace
+  var handheld = Handheld(0 -% u32(each(0..100)))
+  slice = each(1, 7, 48, 255)
+  expect handheld.trace(slice, runs: 200 / slice + 1).join("\n") == expected_trace
 }
 
 test "both sprites are drawn, and then nothing is left pending" {
@@ -50,29 +63,6 @@ test "both sprites are drawn, and then nothing is left pending" {
     """
 }
 
-// Runs the handheld, and lists its events with their cycles from its start.
-fn Handheld.trace(edit self, cycles: Int) -> List<Text> {
-  start = @queue.now
-  var lines = List<Text>(), last = start, in_this_cycle = 0
-  @run(cycles, (now, line) => {
-    in_this_cycle = if now == last { in_this_cycle + 1 } else { 1 }
-    last = now
-
-    // Each of the four timers fires once in a cycle at most, except that a blit that ends can wake
-    // the processor again, and it can then play a note of no length.
-    if in_this_cycle > 6 { panic("the clock is stuck at {now -% start}, on {line}") }
-    lines.push("{now -% start} {line}")
-  })
-
-  expect @queue.now == start +% u32(cycles)
-  lines
-}
-
-fn trace_of_program(instructions: [Instruction]) -> Text {
-  var handheld = Handheld(0xffff_fff0, instructions)
-  handheld.trace(1000).join("\n")
-}
-
 test "a silent first note only takes its two edges out of the demo" {
   var instructions = copy program
   instructions[0] = :play(0, 200)
@@ -85,7 +75,8 @@ test "a silent first note only takes its two edges out of the demo" {
 }
 
 test "a silent note takes the wave low, with no line in the trace" {
-  expect trace_of_program([:play(5, 200), :play(0, 30), :play(5, 7)]) == """
+  var handheld = Handheld(near_wrap, [:play(5, 200), :play(0, 30), :play(5, 7)])
+  expect handheld.trace(1000).join("\n") == """
     0 processor  play(5, 200)
     5 sound      wave high
     8 processor  play(0, 30)
@@ -97,12 +88,15 @@ test "a silent note takes the wave low, with no line in the trace" {
 }
 
 test "a silent note still ends after its length" {
-  expect trace_of_program([:play(0, 30)]) == """
+  var handheld = Handheld(near_wrap, [:play(0, 30)])
+  expect handheld.trace(1000).join("\n") == """
     0 processor  play(0, 30)
     8 processor  end of program
     30 sound      note over
     """
-  expect trace_of_program([:play(0, 0)]) == """
+
+  handheld = Handheld(near_wrap, [:play(0, 0)])
+  expect handheld.trace(1000).join("\n") == """
     0 processor  play(0, 0)
     0 sound      note over
     8 processor  end of program
@@ -110,7 +104,7 @@ test "a silent note still ends after its length" {
 }
 
 test "no program crashes the handheld or stops its clock" (instructions: List<Instruction>) {
-  var handheld = Handheld(0xffff_fff0, instructions)
+  var handheld = Handheld(near_wrap, instructions)
 
   // An instruction holds the processor for 40 cycles at most, and then the last note has to end.
   _ = handheld.trace(40 * instructions.size + u16.max_value())
@@ -131,7 +125,8 @@ test "a silent note has no edges, whatever was playing" (earlier: List<(u8, u8)>
 
 test "a blit that runs off the right edge takes its usual time" {
   column = each(u8(25), 28, 32, 255)
-  expect trace_of_program([:blit(column), :halt]) == """
+  var handheld = Handheld(near_wrap, [:blit(column), :halt])
+  expect handheld.trace(1000).join("\n") == """
     0 processor  blit({column})
     8 processor  halt
     10 blitter    row 1 of 4
@@ -173,7 +168,7 @@ test "at any column, the screen shows just the part of the sprite that's on it" 
 }
 
 test "a blit that starts during another takes its place" {
-  var handheld = Handheld(0xffff_fff0, [:blit(0), :play(0, 0), :blit(8), :halt])
+  var handheld = Handheld(near_wrap, [:blit(0), :play(0, 0), :blit(8), :halt])
   expect handheld.trace(1000).join("\n") == """
     0 processor  blit(0)
     8 processor  play(0, 0)
@@ -196,7 +191,8 @@ test "a blit that starts during another takes its place" {
 }
 
 test "a note that ends on an edge ends first, so the edge never comes" {
-  expect trace_of_program([:play(5, 10)]) == """
+  var handheld = Handheld(near_wrap, [:play(5, 10)])
+  expect handheld.trace(1000).join("\n") == """
     0 processor  play(5, 10)
     5 sound      wave high
     8 processor  end of program
@@ -205,7 +201,7 @@ test "a note that ends on an edge ends first, so the edge never comes" {
 }
 
 test "a processor that halts with no blit to wake it goes no further" {
-  var handheld = Handheld(0xffff_fff0, [:halt, :blit(0)])
+  var handheld = Handheld(near_wrap, [:halt, :blit(0)])
   expect handheld.trace(1000) == ["0 processor  halt"]
   expect not handheld.blitter.picture().contains("#")
 }
