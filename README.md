@@ -293,7 +293,7 @@ of which may crash the handheld or stop its clock, and checks the screen for a b
 The tests also run the built code, against a second plain list that's written apart from the
 proofs' one.
 - tests/model.tests compares each answer with it, over generated steps with many ties, pauses and
-  wraps, and as a queue grows past 90 timers. test/load.stet compares 20 million firings.
+  wraps, and as a queue grows past 90 timers. test/scattered.stet compares 20 million firings.
   `stet run slow/bench_loads.stet` compares both of the loads above in full. It can take over a
   minute, so it's run by hand.
 - tests/model.tests also compares saved bytes, rewinds, and the answers to damaged states.
