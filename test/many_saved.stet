@@ -2,11 +2,9 @@
 
 import eventqueue { EventQueue }
 import random
+import ./support/many { Firing, drain, in_firing_order, random_delay, time, timer_count }
 
-const timer_count = 1_000_000
 const start: u32 = 0xffff_fffe
-
-data Firing { event: Int, delay: Int }
 
 // Schedules them in this order, and returns whether both queues then fire as a stable sort says.
 fn survives(scheduled: [Firing]) -> Bool {
@@ -16,37 +14,22 @@ fn survives(scheduled: [Firing]) -> Bool {
   for event in 0..timer_count { loader.schedule_in(loader.add_timer(event), event % 1000) }
 
   var buffer = List.filled(saver.save_size(), u8(0xff))
-  began = Clock.monotonic()
-  saved_size = saver.save(edit buffer, 0)
-  saved = Clock.monotonic()
-  loaded_size = loader.load(buffer, 0)
-  Console.print(
-    "saved in {(saved - began).ms()} ms, loaded in {(Clock.monotonic() - saved).ms()} ms"
-  )
+  saved_size = time("saved", () => saver.save(edit buffer, 0))
+  loaded_size = time("loaded", () => loader.load(buffer, 0))
 
-  expected = scheduled.sorted_by(firing => firing.delay)
+  expected = in_firing_order(scheduled)
   saved_size == 8_000_016
     and loaded_size == 8_000_016
-    and firings(edit saver) == expected
-    and firings(edit loader) == expected
-}
-
-fn firings(edit queue: EventQueue<Int>) -> List<Firing> {
-  var left = 1 << 32, fired = List<Firing>()
-  while queue.advance(edit left) is some(event) {
-    fired.push(Firing { event, delay: queue.now -% start })
-  }
-
-  fired
+    and drain(edit saver, start) == expected
+    and drain(edit loader, start) == expected
 }
 
 fn main() -> u8 {
   tied = List.filled_by(timer_count, at => Firing { event: timer_count - 1 - at, delay: 5 })
 
-  // Delays fall on a grid, so hundreds of events are due together.
   var rng = random.new(1)
   var scattered =
-    List.filled_by(timer_count, event => Firing { event, delay: rng.below(1 << 11) << 20 })
+    List.filled_by(timer_count, event => Firing { event, delay: random_delay(edit rng) })
 
   rng.shuffle(edit scattered)
   if survives(tied) and survives(scattered) { 0 } else { 1 }

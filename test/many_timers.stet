@@ -1,23 +1,19 @@
-// Moves, cancels and fires a million timers across a wrap. The plain list is too slow for that
-// many, so a stable sort says what order they should fire in.
+// Moves, cancels and fires a million timers across a wrap.
 
 import eventqueue { EventQueue }
 import random
+import ./support/many { Firing, drain, in_firing_order, random_delay, timer_count }
 
-const timer_count = 1_000_000
 const start: u32 = 0xc000_0000
-
-data Firing { event: Int, cycle: Int }
 
 // None cancels the timer.
 data Change { event: Int, delay: Int? }
 
-// Delays fall on a grid, so hundreds of events are due together.
 fn random_changes() -> List<Change> {
   var rng = random.new(1)
   List.filled_by(3 * timer_count, _ => Change {
     event: rng.below(timer_count),
-    delay: if rng.chance(0.2) { none } else { rng.below(1 << 11) << 20 },
+    delay: if rng.chance(0.2) { none } else { random_delay(edit rng) },
   })
 }
 
@@ -33,31 +29,26 @@ fn run_queue(changes: [Change]) -> List<Firing> {
     }
   }
 
-  var left = 1 << 32, fired = List<Firing>()
-  while queue.advance(edit left) is some(event) {
-    fired.push(Firing { event, cycle: queue.now -% start })
-  }
-
-  fired
+  drain(edit queue, start)
 }
 
 // Only the last change to each timer counts.
-fn sorted_firings(changes: [Change]) -> List<Firing> {
+fn expected_firings(changes: [Change]) -> List<Firing> {
   var last_change = List.filled(timer_count, -1), pending = List<Firing>()
   for at, change in changes { last_change[change.event] = at }
   for at, change in changes {
-    if last_change[change.event] == at and change.delay is some(cycle) {
-      pending.push(Firing { event: change.event, cycle })
+    if last_change[change.event] == at and change.delay is some(delay) {
+      pending.push(Firing { event: change.event, delay })
     }
   }
 
-  pending.sorted_by(firing => firing.cycle)
+  in_firing_order(pending)
 }
 
 fn main() -> u8 {
   changes = random_changes()
   fired = run_queue(changes)
-  expected = sorted_firings(changes)
+  expected = expected_firings(changes)
   Console.print("{fired.size} events fired, and {expected.size} were due")
   if fired == expected { 0 } else { 1 }
 }
