@@ -84,13 +84,19 @@ pub type EventQueue<Event: Plain> {
     @pauses.cycles_left[index] is none or @deadlines.turns()[index] is none
   }
 
-// With this and `cancel` inlined, the compiler can often see that a program never pauses, and drop
-// the test of `Pauses.is_used`.
+// Short claims: under `must only panic explicitly`, an importer has to show that its calls and its
+// indexes are allowed. For that, it can only use a claim that's short, and follows without the
+// heaps' proofs. So `add_timer`, `save` and `load` each repeat part of a longer claim in that form.
+// test/release.sh fails without them.
+
+// Makes a queue with no timers, whose counter reads `start`.
 pub inline fn EventQueue.new(start: u32 = 0) -> EventQueue<Event> {
   claim result.now == start and result.pending_count() == 0
   claim result.timer_count() == 0
   claim never panics
 
+  // With this and `cancel` inlined, the compiler can often see that a program never pauses, and
+  // drop the test of `Pauses.is_used`.
   EventQueue { now: start, events: [], deadlines: Deadlines(), pauses: Pauses(), seen: [] }
 }
 
@@ -125,8 +131,7 @@ pub fn EventQueue.add_timer(edit self, event: Event) -> Timer {
   claim never panics
   claim terminates
 
-  // An importer's guards can only use a claim that's short, and follows without the heaps' proofs.
-  // So this repeats the first one, and the timer's number isn't taken from the heap.
+  // The short form of the first claim. See "Short claims" above.
   claim result.index == old @events.size and @events.size == old @events.size + 1
 
   timer = Timer { index: u32(@events.size) }
@@ -183,8 +188,7 @@ pub inline fn EventQueue.schedule_at(edit self, timer: Timer, cycle: u32) fails 
 // Makes a timer idle, and returns whether it was pending.
 pub inline fn EventQueue.cancel(edit self, timer: Timer) -> Bool {
   require @has_timer(timer)
-  claim result == ((old self).cycles_until(timer) is not none)
-  claim @cycles_until(timer) is none
+  claim result == ((old self).wait_of(timer) is not none)
   claim @has_made_idle(timer, old self, 0)
   claim @now == old @now
   claim never allocates
@@ -290,7 +294,7 @@ pub inline fn EventQueue.advance(edit self, edit cycles: Int) -> Event? {
   none
 }
 
-// Returns none if the timer is idle or paused.
+// The cycles until a timer fires, or none if it's idle or paused.
 pub fn EventQueue.cycles_until(self, timer: Timer) -> Int? {
   require @has_timer(timer)
   claim result == @wait_of(timer)
@@ -300,7 +304,7 @@ pub fn EventQueue.cycles_until(self, timer: Timer) -> Int? {
   @cycles_to(try @deadlines.deadline(timer.index))
 }
 
-// The cycles that a paused timer has left. Returns none if the timer is idle or pending.
+// The cycles that a paused timer has left, or none if it's idle or pending.
 pub fn EventQueue.paused_cycles_left(self, timer: Timer) -> Int? {
   require @has_timer(timer)
   claim result == @pause_of(timer)
@@ -311,7 +315,7 @@ pub fn EventQueue.paused_cycles_left(self, timer: Timer) -> Int? {
   Int(try @pauses.cycles_left[timer.index])
 }
 
-// How long a processor can run before anything is due. Returns none if no timer is pending.
+// How long a processor can run before anything is due, or none if no timer is pending.
 pub inline fn EventQueue.cycles_until_next(self) -> Int? {
   claim result is none or any timer: Timer { @wait_of(timer) == result }
   claim every timer: Timer {
@@ -328,6 +332,7 @@ pub inline fn EventQueue.cycles_until_next(self) -> Int? {
   @cycles_to(try @deadlines.first_deadline())
 }
 
+// How many timers are pending, which leaves out the paused ones.
 pub fn EventQueue.pending_count(self) -> Size {
   claim result
     == range_list(0, @timer_count()).count(n => @wait_of(Timer { index: u32.wrap(n) }) is not none)
@@ -362,7 +367,7 @@ pub fn EventQueue.save(edit self, edit buffer: [u8], offset: Int) -> Int fails N
   claim never panics
   claim terminates
 
-  // This is short enough for an importer's guards to use.
+  // This lets an importer index the buffer by the result. See "Short claims" above.
   claim if succeeds { 0 <= result <= buffer.size }
 
   size = @save_size()
@@ -389,7 +394,7 @@ pub fn EventQueue.load(edit self, buffer: [u8], offset: Int) -> Int fails LoadEr
   claim never panics
   claim terminates
 
-  // This is short enough for an importer's guards to use.
+  // This lets an importer index the buffer by the result. See "Short claims" above.
   claim if succeeds { 0 <= result <= buffer.size }
 
   state = buffer.slice(offset, buffer.size) else fail :not_a_save_state

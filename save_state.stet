@@ -182,7 +182,7 @@ internal fn check(state: [u8], edit seen: [Bool]) -> Size fails LoadError {
     refusal(state, seen.size) is none and result == size_of(state)
   }
 
-  // The short claim on `EventQueue.load` needs one here too.
+  // `EventQueue.load` passes this on to importers. See "Short claims" in eventqueue.stet.
   claim if succeeds { result <= state.size }
   claim never panics
   claim terminates
