@@ -24,11 +24,10 @@ internal fn Deadlines.new() -> Deadlines {
   Deadlines { small: SmallHeap(), large: none }
 }
 
-// Makes room for another timer, and returns its number. Nothing else here allocates.
-internal fn Deadlines.add_timer(edit self, now: u32) -> u32 {
+// Makes room for another timer. Nothing else here allocates.
+internal fn Deadlines.add_timer(edit self, now: u32) {
   proved require @is_valid(now), @turns().size < u32.max_value()
-  claim @is_valid(now) and result == (old self).turns().size
-  claim is_renumbering(@turns(), (old self).turns() + [none])
+  claim @is_valid(now) and is_renumbering(@turns(), (old self).turns() + [none])
   claim never panics
   claim terminates
 
@@ -49,7 +48,7 @@ fn Deadlines.outgrow(edit self, now: u32) {
     invariant large.is_sound(), large.turns().size == added
     invariant every turn in large.turns() { turn is none }
 
-    _ = large.add_timer()
+    large.add_timer()
   }
 
   while @small.first_deadline() is some(deadline) {

@@ -138,7 +138,7 @@ pub fn EventQueue.add_timer(edit self, event: Event) -> Timer {
   @events.push(event)
   @pauses.add_timer()
   @seen.push(false)
-  _ = @deadlines.add_timer(@now)
+  @deadlines.add_timer(@now)
   proof turns.renumbering_keeps_waits(@deadlines.turns(), (old @deadlines).turns() + [none], @now)
   timer
 }

@@ -46,17 +46,16 @@ internal fn DeadlineHeap.new() -> DeadlineHeap {
   DeadlineHeap {}
 }
 
-// Makes room for another timer, and returns its number. Nothing else here allocates.
-internal fn DeadlineHeap.add_timer(edit self) -> u32 {
+// Makes room for another timer. Nothing else here allocates.
+internal fn DeadlineHeap.add_timer(edit self) {
   require @positions.size < idle
   proved require @is_sound()
   claim @is_sound()
-  claim result == (old self).turns().size and @turns() == (old self).turns() + [none]
+  claim @turns() == (old self).turns() + [none]
 
   timer = u32(@positions.size)
   @positions.push(idle)
   @entries.push(Entry { rank: Rank(0, 0), timer })
-  timer
 }
 
 internal fn DeadlineHeap.size(self) -> Size { @used - Int(@is_root_vacant) }

@@ -1,7 +1,11 @@
 // Timer i gets delays[i], in that order.
 fn heap_of(delays: [u32], now: u32 = 0) -> DeadlineHeap {
   var heap = DeadlineHeap()
-  for delay in delays { heap.set(heap.add_timer(), now, delay) }
+  for timer, delay in delays {
+    heap.add_timer()
+    heap.set(u32(timer), now, delay)
+  }
+
   heap
 }
 
@@ -59,7 +63,8 @@ test "ties keep their order when the tickets run out" (delays: Delays, skip_at: 
     invariant heap.is_valid(start) and heap.turns().size == i
 
     if i == Int(skip_at) % delays.size { heap.next_ticket = ticket_limit - delay % 3 }
-    heap.set(heap.add_timer(), start, u32(delay % 4))
+    heap.add_timer()
+    heap.set(u32(i), start, u32(delay % 4))
   }
 
   expect drain(edit heap) == List.filled_by(delays.size, i => i).sorted_by(i => delays[i] % 4)

@@ -75,16 +75,15 @@ internal fn SmallHeap.new() -> SmallHeap {
   heap
 }
 
-// Returns the new timer's number.
-internal fn SmallHeap.add_timer(edit self) -> u32 {
+// The next timer is already here as an idle one, so this only counts it.
+internal fn SmallHeap.add_timer(edit self) {
   require @timer_count < capacity
   proved require @is_sound()
   claim @is_still_valid(old self)
-  claim result == old @timer_count and @turns() == (old self).turns() + [none]
+  claim @turns() == (old self).turns() + [none]
   claim never panics
 
   @timer_count += 1
-  u32(@timer_count - 1)
 }
 
 internal fn SmallHeap.size(self) -> Size { @pending_behind + Int(@keys[0].is_pending()) }

@@ -4,7 +4,11 @@ import ./heap { DeadlineHeap }
 // Timer i gets delays[i], in that order.
 fn heap_of(delays: [u32], now: u32 = 0) -> SmallHeap {
   var heap = SmallHeap()
-  for delay in delays { heap.set(heap.add_timer(), now, delay) }
+  for timer, delay in delays {
+    heap.add_timer()
+    heap.set(u32(timer), now, delay)
+  }
+
   heap
 }
 
@@ -61,7 +65,8 @@ test "a deadline can be just before the horizon, on it or past it" {
   expect heap.pop() == 0
   heap.set(0, now, 9)
   delay = each(u32(9), 10, 11, 0x7fff_ffff)
-  heap.set(heap.add_timer(), now, delay)
+  heap.add_timer()
+  heap.set(1, now, delay)
   claim heap.is_valid(now)
   expect heap.deadline(0) == now +% 9 and heap.deadline(1) == now +% delay
   expect drain(edit heap) == [0, 1]
@@ -82,7 +87,11 @@ test "any steps agree with the ordinary heap, as tickets run out" (seed: u64) {
   var rng = random.new(seed), small = SmallHeap(), plain = DeadlineHeap()
   var now = u32.wrap(rng.next())
   grid = [1, 1 << 28][rng.below(2)]
-  for _ in 0..rng.between(1, capacity) { expect small.add_timer() == plain.add_timer() }
+  for _ in 0..rng.between(1, capacity) {
+    small.add_timer()
+    plain.add_timer()
+  }
+
   for _ in 0..300 {
     timer = u32(rng.below(small.timer_count))
     match rng.below(20) {
