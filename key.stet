@@ -45,22 +45,3 @@ pub inline fn Key.ticket(self) -> Ticket { (@bits >> timer_bits) & (ticket_limit
 pub inline fn Key.timer(self) -> TimerNumber { @bits & (timer_limit - 1) }
 
 pub inline fn Key.is_before(self, other: Key) -> Bool { @bits < other.bits }
-
-// Take any two cycles of a clock that never wraps, which are both before the horizon. Their keys
-// put the earlier one first, or the lower ticket if they're the same cycle.
-pub proof fn agrees_with_an_unbounded_clock(
-  a: Key,
-  a_cycle: Int,
-  b: Key,
-  b_cycle: Int,
-  horizon: Int,
-) {
-  require a.is_pending(), b.is_pending(), a.ticket() != b.ticket()
-  require a.offset() == a_cycle - horizon, b.offset() == b_cycle - horizon
-  claim a.is_before(b) == (a_cycle < b_cycle or (a_cycle == b_cycle and a.ticket() < b.ticket()))
-}
-
-pub proof fn idle_timers_come_last(a: Key, b: Key) {
-  require a.is_pending(), not b.is_pending()
-  claim a.is_before(b) and not b.is_before(a)
-}

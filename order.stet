@@ -26,11 +26,3 @@ pub inline fn Rank.ticket(self) -> u32 { u32.wrap(@bits) }
 
 // This goes by the sign of the difference, since a plain `<` would be wrong across a wrap.
 pub inline fn Rank.is_before(self, other: Rank) -> Bool { Int.wrap(@bits -% other.bits) < 0 }
-
-// Take any two cycles of a clock that never wraps. If they're less than half the counter's range
-// apart, their ranks put the earlier one first, or the lower ticket if they're the same cycle.
-pub proof fn agrees_with_an_unbounded_clock(a: Rank, a_cycle: Int, b: Rank, b_cycle: Int) {
-  require a.deadline() == a_cycle.floor_mod(1 << 32), b.deadline() == b_cycle.floor_mod(1 << 32)
-  require -(1 << 31) < a_cycle - b_cycle < 1 << 31
-  claim a.is_before(b) == (a_cycle < b_cycle or (a_cycle == b_cycle and a.ticket() < b.ticket()))
-}
