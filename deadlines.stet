@@ -5,7 +5,7 @@
 // the package would have to prove their `proved require`s again, which takes most of a minute.
 
 import ./heap { DeadlineHeap }
-import ./order { half_range }
+import ./delay { half_range }
 import ./small_heap { SmallHeap }
 import ./turns {
   Turn, are_ahead_of, have_own_tickets, is_due_before, is_earliest, is_first, is_partly_moved,

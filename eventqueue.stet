@@ -11,7 +11,7 @@ pub module
 part vocabulary
 
 import ./deadlines { Deadlines }
-import ./order { half_range }
+import ./delay { half_range }
 import ./pauses { Pauses }
 import ./save_state { counter_in, differs_only_in, paused_in, pending_in, size_of, timer_count_in }
 import ./turns { Turn }

@@ -6,7 +6,8 @@
 
 part proofs/heap
 
-import ./order { Rank, half_range }
+import ./delay { half_range }
+import ./rank { Rank }
 import ./turns {
   Turn, are_ahead_of, going_idle, have_own_tickets, is_earliest, is_first, is_renumbering,
   is_scheduling, newest_ticket_loses_ties, pending_count, renumbering_keeps_waits,

@@ -1,6 +1,6 @@
 // Which timers are paused, and the cycles that each has left. To the heaps, those are just idle.
 
-import ./order { Delay }
+import ./delay { Delay }
 
 pub type Pauses {
   // An item for each timer, which is none unless it's paused.

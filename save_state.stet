@@ -10,7 +10,7 @@ part state_meaning, proofs/save_state
 
 import ./deadlines { Deadlines, idle_suits_any_clock, valid_turns }
 import ./eventqueue { LoadError }
-import ./order { Delay }
+import ./delay { Delay }
 import ./pauses { Pauses }
 import ./turns {
   Turn, is_first, is_renumbering, is_scheduling, pending_count, scheduling_counts_once,

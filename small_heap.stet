@@ -18,7 +18,7 @@
 part proofs/small_heap
 
 import ./key { Key, Offset, TimerNumber, ticket_limit, timer_limit }
-import ./order { half_range }
+import ./delay { half_range }
 import ./turns {
   Turn, going_idle, have_own_tickets, is_due_before, is_earliest, is_first, is_renumbering,
   is_scheduling, newest_ticket_loses_ties, pending_count, renumbering_keeps_waits,

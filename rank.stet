@@ -1,13 +1,6 @@
-// The order in which events fire, on a cycle counter that wraps.
+// A deadline and its ticket, packed into one word for DeadlineHeap. SmallHeap has key.stet instead.
 
 must not panic
-
-// The counter's range is 2^32. Two readings can only be put in order if they're less than half of
-// that apart.
-pub const half_range = 1 << 31
-
-// How far ahead a deadline can be.
-pub type Delay = u32 where it < half_range
 
 // An event's place in the firing order. The high half is its deadline, and the low half is its
 // ticket, which counts up as events are scheduled. They share a word so that one subtraction
