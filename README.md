@@ -200,7 +200,7 @@ allowed. A call that's allowed can still be refused, as a deadline that's too fa
 Scheduling, canceling, pausing, resuming and firing take O(log n) time. A queue is fastest with up
 to 90 timers, pending or not. Its heap then has a fixed shape, which is put in order with few
 branches, and the six earliest events wait in a line above the root (small_heap.stet). The 91st
-timer moves them all to a heap that grows (heap.stet), where a firing takes about twice as long. The
+timer moves them all to a heap that grows (large_heap.stet), where a firing takes about twice as long. The
 answers are the same.
 
 | Load, on one core of a 2.4 GHz Xeon | Firings | Time |

@@ -1,10 +1,10 @@
-// Keeps the deadlines in the faster heap for as long as the timers fit there, and then in the one
-// that grows.
+// Keeps the deadlines in the small heap, which is faster, for as long as the timers fit there, and
+// then in the large one.
 //
 // The functions here and in the heaps are `internal`. If they were `pub`, each program that imports
 // the package would have to prove their `proved require`s again, which takes most of a minute.
 
-import ./heap { DeadlineHeap }
+import ./large_heap { LargeHeap }
 import ./delay { half_range }
 import ./small_heap { SmallHeap }
 import ./turns {
@@ -15,7 +15,7 @@ import ./turns {
 // Once there's a large heap, it has all the timers, and the small one has none. A variant would say
 // so, but the busiest calls would then have to test its tag. The box keeps the large heap's fields
 // out of the registers of a caller's loop.
-pub type Deadlines { small: SmallHeap, large: Box<DeadlineHeap>? }
+pub type Deadlines { small: SmallHeap, large: Box<LargeHeap>? }
 
 internal fn Deadlines.new() -> Deadlines {
   claim result.turns().size == 0 and every now: u32 { result.is_valid(now) }
@@ -43,7 +43,7 @@ fn Deadlines.outgrow(edit self, now: u32) {
   claim terminates
 
   spec all = @small.turns()
-  var large = DeadlineHeap()
+  var large = LargeHeap()
   for added in 0..@small.timer_count {
     invariant large.is_sound(), large.turns().size == added
     invariant every turn in large.turns() { turn is none }

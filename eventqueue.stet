@@ -19,7 +19,7 @@ import ./turns { Turn }
 // The furthest ahead that a deadline can be, which is just under half the counter's range.
 pub const max_delay = half_range - 1
 
-// A timer is idle, paused, or pending with one deadline. It's a plain number, tied to no queue, so
+// A timer is idle, paused, or pending with one deadline. It's just a number, tied to no queue, so
 // in any queue it names the timer that was added in the same position.
 pub type Timer { index: u32 }
 

@@ -1,4 +1,4 @@
-// A deadline and its ticket, packed into one word for DeadlineHeap. SmallHeap has key.stet instead.
+// A deadline and its ticket, packed into one word for LargeHeap. SmallHeap has key.stet instead.
 
 must not panic
 

@@ -1,8 +1,8 @@
 // A four-ary heap of deadlines for a few dozen timers, with an index of where each one sits, so
 // that it can be moved or canceled in place.
 //
-// At this size, most of an ordinary heap's time goes on branches that can't be predicted. So this
-// one has a fixed shape, and every timer is always in it, with the idle ones last. A change
+// At this size, most of LargeHeap's time goes on branches that can't be predicted. So this
+// heap has a fixed shape, and every timer is always in it, with the idle ones last. A change
 // replaces one key, and puts one path from the root to a leaf back in order with few branches.
 //
 // The earliest keys wait in a sorted line above the root, called the front. A busy device sets

@@ -1,5 +1,5 @@
 import random
-import ./heap { DeadlineHeap }
+import ./large_heap { LargeHeap }
 
 // Timer i gets delays[i], in that order.
 fn heap_of(delays: [u32], now: u32 = 0) -> SmallHeap {
@@ -83,13 +83,13 @@ test "the tickets can run out while the first key is idle" {
 }
 
 // Delays fall on a coarse grid, so ties are common. With the wider one, the horizon moves often.
-test "any steps agree with the ordinary heap, as tickets run out" (seed: u64) {
-  var rng = random.new(seed), small = SmallHeap(), plain = DeadlineHeap()
+test "any steps agree with the large heap, as tickets run out" (seed: u64) {
+  var rng = random.new(seed), small = SmallHeap(), large = LargeHeap()
   var now = u32.wrap(rng.next())
   grid = [1, 1 << 28][rng.below(2)]
   for _ in 0..rng.between(1, capacity) {
     small.add_timer()
-    plain.add_timer()
+    large.add_timer()
   }
 
   for _ in 0..300 {
@@ -98,18 +98,18 @@ test "any steps agree with the ordinary heap, as tickets run out" (seed: u64) {
       0..=10 => {
         delay = u32(rng.below(8) * grid)
         small.set(timer, now, delay)
-        plain.set(timer, now, delay)
+        large.set(timer, now, delay)
       }
-      11..=12 => expect small.remove(timer) == plain.remove(timer)
+      11..=12 => expect small.remove(timer) == large.remove(timer)
       13 => small.next_ticket = max(small.next_ticket, ticket_limit - rng.below(3))
-      else => if plain.first_deadline() is some(deadline) {
+      else => if large.first_deadline() is some(deadline) {
         now = deadline
-        expect small.pop() == plain.pop()
+        expect small.pop() == large.pop()
       }
     }
 
-    expect small.first_deadline() == plain.first_deadline() and small.size() == plain.size()
-    expect small.deadline(timer) == plain.deadline(timer)
+    expect small.first_deadline() == large.first_deadline() and small.size() == large.size()
+    expect small.deadline(timer) == large.deadline(timer)
     claim small.is_valid(now)
   }
 }

@@ -1,10 +1,10 @@
-// What's true of a DeadlineHeap partway through a change, and the lemmas about it.
+// What's true of a LargeHeap partway through a change, and the lemmas about it.
 
-part of heap
+part of large_heap
 
 spec fn turn_of(rank: Rank) -> Turn { Turn { deadline: rank.deadline(), ticket: rank.ticket() } }
 
-spec fn DeadlineHeap.turn(self, timer: Int) -> Turn? {
+spec fn LargeHeap.turn(self, timer: Int) -> Turn? {
   at = try @positions.get(timer)
   if at == idle { none } else { turn_of((try @entries.get(at)).rank) }
 }
@@ -13,14 +13,14 @@ spec fn is_ahead_of(rank: Rank, base: u32) -> Bool { rank.deadline() -% base < h
 
 spec fn is_no_later(a: Rank, b: Rank) -> Bool { not b.is_before(a) }
 
-spec fn DeadlineHeap.top(self) -> Int { Int(@is_root_vacant) }
+spec fn LargeHeap.top(self) -> Int { Int(@is_root_vacant) }
 
-spec fn DeadlineHeap.has_sizes(self) -> Bool {
+spec fn LargeHeap.has_sizes(self) -> Bool {
   @top() <= @used <= @entries.size and @entries.size == @positions.size and @positions.size <= idle
 }
 
 // The index and the entries agree, apart from the entry at `gap` and the position of `loose`.
-spec fn DeadlineHeap.is_indexed_except(self, gap: Int, loose: Int) -> Bool {
+spec fn LargeHeap.is_indexed_except(self, gap: Int, loose: Int) -> Bool {
   @has_sizes()
     and (every at in @top()..@used {
       timer = @entries[at].timer
@@ -34,28 +34,28 @@ spec fn DeadlineHeap.is_indexed_except(self, gap: Int, loose: Int) -> Bool {
     }
 }
 
-spec fn DeadlineHeap.is_indexed(self) -> Bool { @is_indexed_except(-1, -1) }
+spec fn LargeHeap.is_indexed(self) -> Bool { @is_indexed_except(-1, -1) }
 
-spec fn DeadlineHeap.is_ordered(self) -> Bool {
+spec fn LargeHeap.is_ordered(self) -> Bool {
   @has_sizes()
     and every at in 1..@used { is_no_later(@entries[(at - 1) / 4].rank, @entries[at].rank) }
 }
 
-spec fn DeadlineHeap.is_all_ahead_of(self, base: u32) -> Bool {
+spec fn LargeHeap.is_all_ahead_of(self, base: u32) -> Bool {
   @has_sizes() and every at in 0..@used { is_ahead_of(@entries[at].rank, base) }
 }
 
-spec fn DeadlineHeap.fits_below_parent(self, gap: Int, rank: Rank) -> Bool {
+spec fn LargeHeap.fits_below_parent(self, gap: Int, rank: Rank) -> Bool {
   gap == 0 or (0 < gap < @entries.size and is_no_later(@entries[(gap - 1) / 4].rank, rank))
 }
 
-spec fn DeadlineHeap.fits_above_children(self, gap: Int, rank: Rank) -> Bool {
+spec fn LargeHeap.fits_above_children(self, gap: Int, rank: Rank) -> Bool {
   @has_sizes()
     and every at in 1..@used { (at - 1) / 4 != gap or is_no_later(rank, @entries[at].rank) }
 }
 
 // The heap is in order around a gap, and `entry` is waiting to go in.
-spec fn DeadlineHeap.has_gap(self, gap: Int, entry: Entry, base: u32) -> Bool {
+spec fn LargeHeap.has_gap(self, gap: Int, entry: Entry, base: u32) -> Bool {
   @is_indexed_except(gap, entry.timer)
     and @top() <= gap < @used
     and entry.timer < @positions.size
@@ -71,7 +71,7 @@ spec fn DeadlineHeap.has_gap(self, gap: Int, entry: Entry, base: u32) -> Bool {
 }
 
 // All that has changed since `before` is where the entries are, and the turn of `timer`.
-spec fn DeadlineHeap.keeps_others(self, timer: Int, before: DeadlineHeap) -> Bool {
+spec fn LargeHeap.keeps_others(self, timer: Int, before: LargeHeap) -> Bool {
   @used == before.used
     and @is_root_vacant == before.is_root_vacant
     and @next_ticket == before.next_ticket
@@ -81,7 +81,7 @@ spec fn DeadlineHeap.keeps_others(self, timer: Int, before: DeadlineHeap) -> Boo
     and every other in 0..@positions.size { other == timer or @turn(other) == before.turn(other) }
 }
 
-spec fn DeadlineHeap.has_taken(self, entry: Entry, before: DeadlineHeap, base: u32) -> Bool {
+spec fn LargeHeap.has_taken(self, entry: Entry, before: LargeHeap, base: u32) -> Bool {
   @is_indexed()
     and @is_ordered()
     and @is_all_ahead_of(base)
@@ -90,9 +90,9 @@ spec fn DeadlineHeap.has_taken(self, entry: Entry, before: DeadlineHeap, base: u
 }
 
 // The root's deadline, which no other is behind, even if the root is vacant.
-spec fn DeadlineHeap.base(self) -> u32 { @entries.first()?.rank.deadline() else 0 }
+spec fn LargeHeap.base(self) -> u32 { @entries.first()?.rank.deadline() else 0 }
 
-proof fn root_is_first(heap: DeadlineHeap, base: u32) {
+proof fn root_is_first(heap: LargeHeap, base: u32) {
   require heap.is_ordered(), heap.is_all_ahead_of(base)
   claim every at in 0..heap.used { is_no_later(heap.entries[0].rank, heap.entries[at].rank) }
   claim heap.is_all_ahead_of(heap.base())
@@ -102,7 +102,7 @@ proof fn root_is_first(heap: DeadlineHeap, base: u32) {
   }
 }
 
-proof fn root_is_before(heap: DeadlineHeap, base: u32, at: Int) {
+proof fn root_is_before(heap: LargeHeap, base: u32, at: Int) {
   require heap.is_ordered(), heap.is_all_ahead_of(base), 0 <= at < heap.used
   decreases at
   claim is_no_later(heap.entries[0].rank, heap.entries[at].rank)
@@ -110,7 +110,7 @@ proof fn root_is_before(heap: DeadlineHeap, base: u32, at: Int) {
   if at > 0 { root_is_before(heap, base, (at - 1) / 4) }
 }
 
-proof fn root_fires_first(heap: DeadlineHeap, now: u32) {
+proof fn root_fires_first(heap: LargeHeap, now: u32) {
   require heap.is_valid(now), heap.used > 0, not heap.is_root_vacant
   claim is_first(heap.turns(), heap.entries[0].timer, now)
 
@@ -122,7 +122,7 @@ proof fn root_fires_first(heap: DeadlineHeap, now: u32) {
 }
 
 // The earliest entry is the root, or if that's vacant, the earliest of its children.
-proof fn top_is_earliest(heap: DeadlineHeap, top: Int, now: u32) {
+proof fn top_is_earliest(heap: LargeHeap, top: Int, now: u32) {
   require heap.is_valid(now), heap.top() <= top < heap.used
   require every at in heap.top()..min(4 * heap.top() + 1, heap.used) {
     is_no_later(heap.entries[top].rank, heap.entries[at].rank)
@@ -141,7 +141,7 @@ proof fn top_is_earliest(heap: DeadlineHeap, top: Int, now: u32) {
 }
 
 // Of the `count` turns that there were, the earliest have gone behind the heap, in reverse order.
-spec fn DeadlineHeap.has_taken_out(self, turns: [Turn?], count: Int, base: u32) -> Bool {
+spec fn LargeHeap.has_taken_out(self, turns: [Turn?], count: Int, base: u32) -> Bool {
   @has_sizes()
     and @used <= count <= @entries.size
     and turns.size == @positions.size
@@ -164,8 +164,8 @@ spec fn DeadlineHeap.has_taken_out(self, turns: [Turn?], count: Int, base: u32) 
 }
 
 proof fn one_more_is_taken_out(
-  heap: DeadlineHeap,
-  before: DeadlineHeap,
+  heap: LargeHeap,
+  before: LargeHeap,
   turns: [Turn?],
   count: Int,
   base: u32,
@@ -185,7 +185,7 @@ proof fn one_more_is_taken_out(
 }
 
 // The entries are those turns in firing order, and the index is empty.
-spec fn DeadlineHeap.is_listing_of(self, turns: [Turn?], base: u32) -> Bool {
+spec fn LargeHeap.is_listing_of(self, turns: [Turn?], base: u32) -> Bool {
   @is_all_ahead_of(base)
     and not @is_root_vacant
     and turns.size == @positions.size
@@ -203,12 +203,7 @@ spec fn DeadlineHeap.is_listing_of(self, turns: [Turn?], base: u32) -> Bool {
     }
 }
 
-proof fn reversing_gives_a_listing(
-  heap: DeadlineHeap,
-  taken: DeadlineHeap,
-  turns: [Turn?],
-  base: u32,
-) {
+proof fn reversing_gives_a_listing(heap: LargeHeap, taken: LargeHeap, turns: [Turn?], base: u32) {
   require taken.has_taken_out(turns, heap.used, base), taken.used == 0, taken.is_indexed()
   require heap.has_sizes(), not heap.is_root_vacant, heap.positions == taken.positions
   require every at in 0..heap.used { heap.entries[at] == taken.entries[heap.used - 1 - at] }
@@ -216,7 +211,7 @@ proof fn reversing_gives_a_listing(
 }
 
 // The first `done` entries of `sorted` have been indexed, and given their positions as tickets.
-spec fn DeadlineHeap.has_numbered(self, done: Int, sorted: DeadlineHeap) -> Bool {
+spec fn LargeHeap.has_numbered(self, done: Int, sorted: LargeHeap) -> Bool {
   @has_sizes()
     and not @is_root_vacant
     and 0 <= done <= @used
@@ -236,12 +231,7 @@ spec fn DeadlineHeap.has_numbered(self, done: Int, sorted: DeadlineHeap) -> Bool
     }
 }
 
-proof fn numbering_keeps_order(
-  heap: DeadlineHeap,
-  sorted: DeadlineHeap,
-  turns: [Turn?],
-  base: u32,
-) {
+proof fn numbering_keeps_order(heap: LargeHeap, sorted: LargeHeap, turns: [Turn?], base: u32) {
   require sorted.is_listing_of(turns, base), heap.has_numbered(heap.used, sorted)
   require pending_count(turns) == heap.used, heap.next_ticket == heap.used
   claim heap.is_sound() and is_renumbering(heap.turns(), turns)

@@ -1,6 +1,6 @@
 // Timer i gets delays[i], in that order.
-fn heap_of(delays: [u32], now: u32 = 0) -> DeadlineHeap {
-  var heap = DeadlineHeap()
+fn heap_of(delays: [u32], now: u32 = 0) -> LargeHeap {
+  var heap = LargeHeap()
   for timer, delay in delays {
     heap.add_timer()
     heap.set(u32(timer), now, delay)
@@ -9,7 +9,7 @@ fn heap_of(delays: [u32], now: u32 = 0) -> DeadlineHeap {
   heap
 }
 
-fn drain(edit heap: DeadlineHeap) -> List<Int> {
+fn drain(edit heap: LargeHeap) -> List<Int> {
   var timers = List<Int>()
   while heap.first_deadline() is not none { timers.push(heap.pop()) }
   timers
@@ -58,7 +58,7 @@ type Delays = List<u8> where it.size <= 100
 // doesn't.
 test "ties keep their order when the tickets run out" (delays: Delays, skip_at: u8) {
   start: u32 = 0xffff_fffe
-  var heap = DeadlineHeap()
+  var heap = LargeHeap()
   for i, delay in delays {
     invariant heap.is_valid(start) and heap.turns().size == i
 

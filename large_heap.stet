@@ -4,7 +4,7 @@
 // The caller mustn't let the clock pass a deadline. That keeps them all less than half the
 // counter's range apart, and they have no order otherwise.
 
-part proofs/heap
+part proofs/large_heap
 
 import ./delay { half_range }
 import ./rank { Rank }
@@ -24,7 +24,7 @@ type Entry { rank: Rank, timer: u32 }
 // Carrying a child's rank with its position saves loading it again after each comparison.
 type Child { at: Size, rank: Rank }
 
-pub type DeadlineHeap {
+pub type LargeHeap {
   // There's room for every timer. The first `used` entries are the heap, and the children of the
   // one at i are at 4i + 1 to 4i + 4.
   entries: List<Entry> = [],
@@ -41,14 +41,14 @@ pub type DeadlineHeap {
   next_ticket: Int where 0 <= it <= ticket_limit = 0,
 }
 
-internal fn DeadlineHeap.new() -> DeadlineHeap {
+internal fn LargeHeap.new() -> LargeHeap {
   claim result.is_sound() and result.turns().size == 0
 
-  DeadlineHeap {}
+  LargeHeap {}
 }
 
 // Makes room for another timer. Nothing else here allocates.
-internal fn DeadlineHeap.add_timer(edit self) {
+internal fn LargeHeap.add_timer(edit self) {
   require @positions.size < idle
   proved require @is_sound()
   claim @is_sound()
@@ -59,9 +59,9 @@ internal fn DeadlineHeap.add_timer(edit self) {
   @entries.push(Entry { rank: Rank(0, 0), timer })
 }
 
-internal fn DeadlineHeap.size(self) -> Size { @used - Int(@is_root_vacant) }
+internal fn LargeHeap.size(self) -> Size { @used - Int(@is_root_vacant) }
 
-internal fn DeadlineHeap.deadline(self, timer: u32) -> u32? {
+internal fn LargeHeap.deadline(self, timer: u32) -> u32? {
   proved require @is_sound(), timer < @turns().size
   claim result == @turns()[timer]?.deadline
   claim never panics
@@ -70,7 +70,7 @@ internal fn DeadlineHeap.deadline(self, timer: u32) -> u32? {
   if at == idle { none } else { @entries[at].rank.deadline() }
 }
 
-internal fn DeadlineHeap.first_deadline(self) -> u32? {
+internal fn LargeHeap.first_deadline(self) -> u32? {
   proved require @is_sound()
   claim every now: u32 {
     if @is_valid(now) { is_earliest(@turns(), result, now) }
@@ -96,7 +96,7 @@ internal fn DeadlineHeap.first_deadline(self) -> u32? {
 
 // Gives a timer its deadline, in place of any that it had. It goes behind the others that have the
 // same one.
-internal fn DeadlineHeap.set(edit self, timer: u32, now: u32, delay: u32) {
+internal fn LargeHeap.set(edit self, timer: u32, now: u32, delay: u32) {
   proved require @is_valid(now), timer < @turns().size, delay < half_range
   claim @is_valid(now)
   claim is_scheduling(@turns(), (old self).turns(), timer, now +% delay)
@@ -113,7 +113,7 @@ internal fn DeadlineHeap.set(edit self, timer: u32, now: u32, delay: u32) {
 }
 
 // Puts an entry in place of any that its timer has.
-inline fn DeadlineHeap.insert(edit self, entry: Entry, now: ProofOnly<u32>) {
+inline fn LargeHeap.insert(edit self, entry: Entry, now: ProofOnly<u32>) {
   proved require @is_valid(now), entry.timer < @turns().size, is_ahead_of(entry.rank, now)
   claim @is_indexed() and @is_ordered() and @is_all_ahead_of(now)
   claim not @is_root_vacant and @next_ticket == old @next_ticket
@@ -135,7 +135,7 @@ inline fn DeadlineHeap.insert(edit self, entry: Entry, now: ProofOnly<u32>) {
 }
 
 // Returns false if the timer had no deadline.
-internal fn DeadlineHeap.remove(edit self, timer: u32) -> Bool {
+internal fn LargeHeap.remove(edit self, timer: u32) -> Bool {
   proved require @is_sound(), timer < @turns().size
   claim @is_sound()
   claim result == ((old self).turns()[timer] is not none)
@@ -156,7 +156,7 @@ internal fn DeadlineHeap.remove(edit self, timer: u32) -> Bool {
 }
 
 // Removes the timer that comes first, and returns it.
-internal fn DeadlineHeap.pop(edit self) -> u32 {
+internal fn LargeHeap.pop(edit self) -> u32 {
   require @size() > 0
   proved require @is_sound()
   claim @is_sound() and result < @turns().size
@@ -178,7 +178,7 @@ internal fn DeadlineHeap.pop(edit self) -> u32 {
   @vacate_root()
 }
 
-inline fn DeadlineHeap.vacate_root(edit self) -> u32 {
+inline fn LargeHeap.vacate_root(edit self) -> u32 {
   proved require @is_sound(), @used > 0, not @is_root_vacant
   claim result == (old @entries)[0].timer
   claim @is_sound() and @turns() == (old self).turns().with_item_at(result, none)
@@ -192,7 +192,7 @@ inline fn DeadlineHeap.vacate_root(edit self) -> u32 {
 
 // Gives the entries the lowest tickets, in the same order, which frees all the rest. It runs once
 // in about four billion calls of `set`. A sorted list is also a valid heap.
-fn DeadlineHeap.renumber(edit self) {
+fn LargeHeap.renumber(edit self) {
   proved require @is_sound()
   claim @is_sound() and @next_ticket == (old self).size()
   claim is_renumbering(@turns(), (old self).turns())
@@ -211,13 +211,13 @@ fn DeadlineHeap.renumber(edit self) {
     @put(at, Entry { rank: Rank(entry.rank.deadline(), u32(at)), timer: entry.timer })
   }
 
-  proof numbering_keeps_order(DeadlineHeap { ..self, next_ticket: @used }, sorted, turns, base)
+  proof numbering_keeps_order(LargeHeap { ..self, next_ticket: @used }, sorted, turns, base)
   @next_ticket = @used
 }
 
 // Puts the entries in firing order, and leaves the index empty. It's a heapsort of our own, since
 // std's stable sorts allocate, and `sort_unstable` makes no claim about the order.
-fn DeadlineHeap.sort_and_unindex(edit self) {
+fn LargeHeap.sort_and_unindex(edit self) {
   proved require @is_sound(), not @is_root_vacant
   claim @used == old @used and @is_listing_of((old self).turns(), (old self).base())
   claim never panics
@@ -248,7 +248,7 @@ fn DeadlineHeap.sort_and_unindex(edit self) {
 }
 
 // This moves entries, so read a position after it and not before.
-fn DeadlineHeap.fill_root(edit self) {
+fn LargeHeap.fill_root(edit self) {
   proved require @is_sound(), @is_root_vacant
   claim @is_sound() and not @is_root_vacant and @used == old @used - 1
   claim @turns() == (old self).turns() and @next_ticket == old @next_ticket
@@ -264,7 +264,7 @@ fn DeadlineHeap.fill_root(edit self) {
 }
 
 // `base` is a reading of the counter that no entry is behind, which is what gives them an order.
-inline fn DeadlineHeap.replace_at(edit self, at: Size, entry: Entry, base: ProofOnly<u32>) {
+inline fn LargeHeap.replace_at(edit self, at: Size, entry: Entry, base: ProofOnly<u32>) {
   proved require @has_gap(at, entry, base), @is_ordered(), is_ahead_of(@entries[at].rank, base)
   claim @has_taken(entry, old self, base)
   claim never panics
@@ -278,7 +278,7 @@ inline fn DeadlineHeap.replace_at(edit self, at: Size, entry: Entry, base: Proof
 }
 
 // Both sifts treat `start` as empty. They shift other entries into the gap until `entry` fits it.
-inline fn DeadlineHeap.sift_up(edit self, start: Size, entry: Entry, base: ProofOnly<u32>) {
+inline fn LargeHeap.sift_up(edit self, start: Size, entry: Entry, base: ProofOnly<u32>) {
   proved require @has_gap(start, entry, base), @fits_above_children(start, entry.rank)
   claim @has_taken(entry, old self, base)
   claim never panics
@@ -300,7 +300,7 @@ inline fn DeadlineHeap.sift_up(edit self, start: Size, entry: Entry, base: Proof
   @put(at, entry)
 }
 
-inline fn DeadlineHeap.sift_down(edit self, start: Size, entry: Entry, base: ProofOnly<u32>) {
+inline fn LargeHeap.sift_down(edit self, start: Size, entry: Entry, base: ProofOnly<u32>) {
   proved require @has_gap(start, entry, base), @fits_below_parent(start, entry.rank)
   claim @has_taken(entry, old self, base)
   claim never panics
@@ -323,7 +323,7 @@ inline fn DeadlineHeap.sift_down(edit self, start: Size, entry: Entry, base: Pro
   @put(at, entry)
 }
 
-inline fn DeadlineHeap.put(edit self, at: Size, entry: Entry) {
+inline fn LargeHeap.put(edit self, at: Size, entry: Entry) {
   @entries[at] = entry
   @positions[entry.timer] = u32(at)
 }
@@ -359,7 +359,7 @@ inline fn earlier(a: Child, b: Child) -> Child {
 }
 
 // What the heap means. See turns.stet.
-pub spec fn DeadlineHeap.turns(self) -> [Turn?] {
+pub spec fn LargeHeap.turns(self) -> [Turn?] {
   opaque
 
   claim result.size == @positions.size
@@ -369,7 +369,7 @@ pub spec fn DeadlineHeap.turns(self) -> [Turn?] {
 }
 
 // All that the heap relies on, apart from where the clock is.
-pub spec fn DeadlineHeap.is_sound(self) -> Bool {
+pub spec fn LargeHeap.is_sound(self) -> Bool {
   @is_indexed()
     and @is_ordered()
     and @is_all_ahead_of(@base())
@@ -377,6 +377,6 @@ pub spec fn DeadlineHeap.is_sound(self) -> Bool {
     and have_own_tickets(@turns(), @next_ticket)
 }
 
-pub spec fn DeadlineHeap.is_valid(self, now: u32) -> Bool {
+pub spec fn LargeHeap.is_valid(self, now: u32) -> Bool {
   @is_sound() and are_ahead_of(@turns(), now)
 }
