@@ -54,8 +54,8 @@ test "an entry can be moved from any position, and goes behind those that it tie
 // This is enough for five levels. Checking a heap's tickets takes quadratic time.
 type Delays = List<u8> where it.size <= 100
 
-// No test could use up the tickets one at a time, so this one skips ahead. test/tickets.stet
-// doesn't.
+// These tests skip ahead to the last tickets, which is quick. slow/large_tickets.stet uses them all
+// up one at a time.
 test "ties keep their order when the tickets run out" (delays: Delays, skip_at: u8) {
   start: u32 = 0xffff_fffe
   var heap = LargeHeap()

@@ -72,7 +72,8 @@ test "a deadline can be just before the horizon, on it or past it" {
   expect drain(edit heap) == [0, 1]
 }
 
-// No test could use up the tickets one at a time, so these skip ahead.
+// These tests skip ahead to the last tickets, which is quick. test/tickets.stet uses them all up
+// one at a time.
 test "the tickets can run out while the first key is idle" {
   var heap = heap_of([9, 9, 9, 9, 9, 9, 9, 9, 5])
   expect heap.pop() == 8
