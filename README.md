@@ -1,10 +1,11 @@
 # eventqueue
 
-Keeps an emulator's events in exact order, on a 32-bit cycle counter that can safely wrap. It's a
-four-ary heap of deadlines, with an index of where each one sits, so an event is moved, paused or
-canceled in place. It can be saved as bytes and loaded again. Nothing is allocated after setup.
+This package tells an emulator which of its devices acts next. You say in how many cycles each event
+is due, and the queue hands the events back in order, each on its exact cycle. Its 32-bit cycle
+counter can safely wrap. You can move, pause or cancel an event, and save the whole queue as bytes.
+Nothing is allocated after setup.
 
-## Using it
+## Running events
 Add the package to your project with `stet add PATH/TO/THIS/FOLDER handheld/eventqueue`. Give the
 queue your own type of event, add a timer for each thing that can happen, and then run the clock.
 
@@ -28,16 +29,20 @@ fn main() {
 }
 ```
 
-That prints `100 scanline`, `200 sample` and `200 scanline`. The sample wins the tie, because it was
-scheduled first.
+Put that in src/main.stet, and `stet run src/main.stet` prints `100 scanline`, `200 sample` and
+`200 scanline`. The sample wins the tie, because it was scheduled first.
+
+A timer is idle, pending or paused. It has one deadline at most, and is idle again once it fires, so
+add one for each event that can be pending at the same time. A paused timer doesn't fire or hold
+back the clock, even with 0 cycles left. Scheduling or canceling it ends the pause.
 
 | Call | What it does |
 |-|-|
-| `EventQueue<Event>.new(start = 0)` | Makes a queue whose counter reads `start`. An Event can't own or borrow memory, so it holds no Text or List. |
+| `EventQueue<Event>.new(start = 0)` | Makes a queue whose counter reads `start`. |
 | `add_timer(event)` | Returns a new, idle `Timer`. This is the setup, and it allocates. |
 | `schedule_in(timer, delay)` | Sets the timer to fire `delay` cycles from now. If it was pending, it's moved, and counts as newly added. |
 | `schedule_at(timer, cycle)` | The same, for when the counter next reads `cycle`. |
-| `cancel(timer)` | Makes the timer idle, and says whether it was pending. |
+| `cancel(timer)` | Makes the timer idle, and says whether it was pending, which a paused one isn't. |
 | `pause(timer)` | Stops a pending timer, and keeps the cycles that it has left. Says whether it did. |
 | `resume(timer)` | Makes a paused timer due that many cycles from now, as if newly scheduled. Says whether it did. |
 | `advance(edit cycles)` | Runs the clock to the next event and returns it, or returns none once the cycles are spent. It takes what it spent off `cycles`. |
@@ -52,22 +57,12 @@ scheduled first.
 | `save(edit buffer, offset)` | Writes the queue's state at `offset`, and returns the offset just after it. |
 | `load(buffer, offset)` | Takes on the state that's at `offset`, and returns the offset just after it. |
 
-- A deadline has to be 0 to `max_delay` (2^31 - 1) cycles ahead. Otherwise the call fails with
-  `OutOfRange`, and the timer keeps any deadline or pause that it had.
-- A timer has one deadline at most, and is idle again once it fires. Add one for each event that
-  can be pending at the same time.
-- A paused timer isn't pending, so it doesn't fire or hold back the clock, even with 0 cycles left.
-  Scheduling it ends the pause. So does canceling it, which says that it wasn't pending.
-- Pausing a timer that isn't pending changes nothing, and nor does resuming one that isn't paused.
-- A timer is a plain number, from 0 in the order of adding, and is tied to no queue. In another
-  queue, or a copy, it names the timer with that number, and the call panics if there's none.
-
-demo/ has a processor, a sound chip and a blitter that share a queue across a wrap. Build it with
-`stet build demo/main.stet -o tmp/demo`, and run `tmp/demo` to see each event and the final screen.
+For a larger example, demo/ has a processor, a sound chip and a blitter that share a queue across a
+wrap. In this folder, `stet run demo/main.stet` prints each event and the final screen.
 
 ## Saving and loading
-A state holds the counter, the deadlines, their order and the paused timers, but not the events. So
-add the same timers in the same order before you load, and add any new ones after those.
+A save state holds the counter, the deadlines, their order and the paused timers, but not the
+events. So add the same timers in the same order before you load, and add any new ones after those.
 
 ```stet
 import handheld/eventqueue { EventQueue, Timer }
@@ -107,123 +102,17 @@ fn main() {
 }
 ```
 
-That prints `100 sample` and `100 scanline`, so the tie has kept its order. If your package.stet
-limits files, `stet needs src/main.stet --fix` adds game.state to it.
+Run `stet needs src/main.stet --fix` first, so that the program may use game.state. It then prints
+`100 sample` and `100 scanline`, so the tie has kept its order.
 
-- You can save at any time, even while you handle one event of a tie. It changes none of the queue's
-  answers, but it rearranges the heap, so it needs a queue that you can edit.
-- If the offset is negative or the state doesn't fit there, `save` fails with `NoRoom`, and writes
-  nothing.
-- Two queues with the same counter, number of timers, deadlines, firing order and pauses save the
-  same bytes. So comparing those shows whether two machines' queues are in step.
-- Loading forgets whatever was pending or paused, and may turn the clock back. Each timer keeps its
-  own event, and any that the state doesn't have become idle. What you schedule or resume afterward
-  goes behind the loaded events that it ties with.
+You can save at any time, even while you handle one event of a tie. Saving rearranges the queue
+inside, so you need one that you can edit. If the offset is negative or the state doesn't fit there,
+`save` fails with `NoRoom`.
 
-A refused load changes nothing. It fails with the first `LoadError` that applies:
-
-| Reason | When |
-|-|-|
-| `:not_a_save_state` | Neither EVQ1 nor EVQ2 is at the offset, or the offset is outside the buffer. |
-| `:cut_short` | From the offset, there are fewer than 16 bytes, or fewer than the state's own number of timers calls for. |
-| `:too_many_timers` | It has more timers than this queue. |
-| `:damaged` | It has more pending than timers, a timer that's listed twice or isn't below its own number of timers, a pending timer whose wait is 2^31 or more or is shorter than the one before, or padding that isn't zero. Or it's EVQ2, and its paused timers are out of order, or there are none. |
-
-A library of yours can export a call that fails with `LoadError`, `NoRoom` or `OutOfRange` to any
-host language.
-
-### The format
-Every number is unsigned, 32 bits and little-endian. With T timers, of which P are pending and Q
-are paused:
-
-| Offset | Bytes | What's there |
-|-|-|-|
-| 0 | 4 | The ASCII letters `EVQ1` if Q is 0, and otherwise `EVQ2` |
-| 4 | 4 | The counter |
-| 8 | 4 | T |
-| 12 | 4 | P |
-| 16 | 8P | For each pending timer, in firing order: its number, and then its cycles until due |
-| 16 + 8P | 8Q | For each paused timer, from the lowest number: its number, and then 2^31 plus its cycles left |
-| 16 + 8(P + Q) | 8(T - P - Q) | Zeros |
-
-A build from before timers could be paused reads and writes the same EVQ1, and refuses EVQ2 as not a
-save state.
-
-There's no checksum, so damage that leaves a possible state goes unnoticed.
-
-## Under `must only panic explicitly`
-With that line at the top of your program, a release has to see that each of your calls is allowed.
-The first example releases as it is, since it makes the queue and its timers where it uses them.
-Elsewhere, ask first, and panic yourself if the answer is no.
-
-| Before | Test that |
-|-|-|
-| `add_timer` | `queue.can_add_timer()` |
-| `schedule_in`, `schedule_at`, `cancel`, `pause`, `resume`, `cycles_until` or `paused_cycles_left` | `queue.has_timer(timer)` |
-| `advance` | `cycles >= 0` |
-
-```stet
-must only panic explicitly
-
-import handheld/eventqueue { EventQueue, Timer }
-
-type Event = scanline | sample
-
-fn add(edit queue: EventQueue<Event>, event: Event) -> Timer {
-  if not queue.can_add_timer() { panic("too many timers") }
-  queue.add_timer(event)
-}
-
-fn run(edit queue: EventQueue<Event>, scanline: Timer, edit cycles_left: Int) {
-  if not queue.has_timer(scanline) { panic("the scanline's timer is from another queue") }
-  if cycles_left < 0 { panic("the clock can't run backward") }
-
-  queue.schedule_in(scanline, 100)
-  while queue.advance(edit cycles_left) is some(event) {
-    Console.print("{queue.now} {event}")
-    if event is :scanline { queue.schedule_in(scanline, 100) }
-  }
-}
-
-fn main() {
-  var queue = EventQueue<Event>.new(), cycles_left = 250
-  scanline = add(edit queue, :scanline)
-  run(edit queue, scanline, edit cycles_left)
-}
-```
-
-That prints `100 scanline` and `200 scanline`. Asking changes nothing and allocates nothing, and one
-yes from `has_timer` covers the queue's later calls in that function. The other calls are always
-allowed. A call that's allowed can still be refused, as a deadline that's too far ahead is.
-
-## Speed
-Scheduling, canceling, pausing, resuming and firing take O(log n) time. A queue is fastest with up
-to 90 timers, pending or not. Its heap then has a fixed shape, which is put in order with few
-branches, and the six earliest events wait in a line above the root (small_heap.stet). The 91st
-timer moves them all to a heap that grows (large_heap.stet), where a firing takes about twice as long. The
-answers are the same.
-
-| Load, on one core of a 2.4 GHz Xeon | Firings | Time |
-|-|-|-|
-| 1,200 frames of a processor and 39 periodic devices, with 12 million moves and cancellations | 131 million | 1.7 s |
-| 48 timers at random deadlines, where each firing sets two | 60 million | 1.5 s |
-
-To time those and some other loads, run `stet build bench/main.stet -o tmp/bench && tmp/bench`.
-
-- Saving and loading take O(n log n) time. With a million timers pending, a save takes about 0.3 s,
-  and a load under 0.1 s. Both count as scheduling each pending timer once.
-- Until you pause a timer, scheduling and canceling only test a flag for it. In both loads above,
-  the compiler sees that nothing is ever paused, and drops the test. Where it can't, as in a program
-  that loads states, the test adds 1 to 2% to their time.
-- A queue takes about 900 bytes, a list of its events, and 6 bytes for each timer. Past 90 timers, it
-  takes another 16 bytes for each. Its lists grow by doubling.
-- For speed, each call of `schedule_in`, `schedule_at` and `advance` is inlined. If you have a great
-  many, that makes your program large and your build slow. With a scheduling in each of 1,000 arms,
-  as in a table of opcodes, a build has taken from 13 to 36 s. With those behind one function of
-  your own, it takes under a second.
-- Now and then, a scheduling also passes over the whole heap. A small queue does that about once in
-  16 million schedulings, and also once in every 2^31 cycles or more. A large one sorts its pending
-  events about once in four billion schedulings.
+Loading forgets whatever was pending or paused, and may turn the clock back. Each timer keeps its
+own event, and any that the state doesn't have become idle. What you schedule or resume afterward
+goes behind the loaded events that it ties with. Bytes that can't be loaded fail with a `LoadError`,
+whose reasons are under [The byte format](#the-byte-format).
 
 ## What's proved
 These hold for any sequence of calls, with any number of timers, however often the counter wraps.
@@ -239,72 +128,133 @@ A load replaces every deadline and pause, so a rule about one timer starts afres
 - **A queue that loads a state goes on as the one that saved it would,** apart from having its own
   events. A queue with at least as many timers as the saver always accepts the state.
 - **Two queues with the same counter, number of timers, deadlines, firing order and pauses save the
-  same bytes.**
-- A save is refused exactly when it doesn't fit. Otherwise it writes the format above, and changes
-  none of the queue's answers and no byte outside the state.
-- A load is refused exactly as the table above says. Otherwise it takes on just what the bytes say.
-  Like a save, it returns the offset after the state.
-- A deadline is refused exactly when it isn't 0 to 2^31 - 1 cycles ahead, and the failure says how
-  far ahead it was. `schedule_at` counts forward to the next time that the counter reads its cycle.
-  So it refuses a cycle that's up to 2^31 back, but may take an older one for a future one.
-- A refused call changes nothing, and nor does a pause or resume that says no.
-- Scheduling, canceling, pausing, resuming, firing or adding a timer leaves the other timers'
-  events, deadlines, pauses and order alone. Apart from `load`, only `advance` moves the clock, by
-  exactly the cycles that it spends.
-- `cycles_until`, `paused_cycles_left`, `cycles_until_next`, `pending_count`, `save_size` and the
-  results of `cancel`, `pause` and `resume` are exact.
-- `can_add_timer` says yes exactly when the queue has fewer than 2^32 - 1 timers, and `has_timer`
-  exactly when it has reached the timer's number. Neither changes the queue.
-- No call panics, apart from the three misuses under "What's checked at run time". So `load` doesn't
-  panic for any bytes or offset.
-- Each call that changes a queue finishes. Your loop around `advance` won't, if a handler always
-  sets itself again with no delay.
-- Once the timers are added, no call on the queue allocates.
+  same bytes.** So you can compare those to see whether two machines are in step.
 
-The first five are in proved.stet, and the rest are on the calls in eventqueue.stet. They cover both
-heaps, the move from one to the other, and the rare passes over a whole heap. turns.stet says what a
-heap means, and state_meaning.stet what the bytes mean. proofs/ has the invariants and lemmas.
+These are proved of each call.
+- Every result in the table of calls is exact.
+- A deadline, a save or a load is refused exactly when this page says so. A refused call changes
+  nothing, and nor does a pause or a resume that says no.
+- A call on one timer leaves the others' events, deadlines, pauses and order alone. Apart from
+  `load`, only `advance` moves the clock, by exactly the cycles that it spends.
+- A save writes the format below. It changes none of the queue's answers, and no byte outside the
+  state. A load takes on just what the bytes say.
+- No call panics, apart from the three misuses under [Limits](#limits). So `load` doesn't panic for
+  any bytes or offset.
+- Each call that changes a queue finishes, and once the timers are added, no call allocates.
 
-### Where the proofs stop
-- The rules are proved for sample types of event: Int, or a variant that holds a float or an array,
-  and most for both. The heaps never see an event, so its type can't affect the order. If a claim of
-  yours relies on the queue's, Stet proves those again for your type, which takes most of a minute
-  the first time.
-- That no call allocates is checked in this package's own builds, and not in your program. To check
-  it there, put `claim never allocates` on the function that makes your calls. A JavaScript build
-  never checks it.
-- To prove that your own calls don't panic, put `claim never panics` on the function that makes
-  them. `must not panic` also covers the guards inside the queue, and Stet doesn't use the queue's
-  claims for those, so it rejects even a correct program.
-- The proofs assume that memory doesn't run out as timers are added.
+The proofs assume that memory doesn't run out as timers are added. They're made for sample types of
+event, which are Int and a variant that holds a float or an array, and most are made for both. The
+code that orders the timers never sees an event. If a claim of yours relies on the queue's, Stet
+proves those again for your type, which takes most of a minute the first time.
 
-## What's checked at run time
-A call panics if it's given a timer with a number that this queue hasn't reached, if `advance` is
-given a negative number of cycles, or if a queue that has 2^32 - 1 timers is given another. The
-calls check the first and the last by `has_timer` and `can_add_timer` themselves. Tests try the
-first two. The build also keeps some guards on the heaps' indexes and sums, though those are proved
-never to fail.
+That no call allocates is checked in this package's own builds, and not in your program. To check it
+there, put `claim never allocates` on the function that makes your calls. A JavaScript build never
+checks it.
 
 ## What's only tested
-The speed, the O(log n) time and the memory are measured or reasoned, and not proved. The texts of
-the failures and the demo's devices are only tested. demo/main.tests runs generated programs, none
-of which may crash the handheld or stop its clock, and checks the screen for a blit at every column.
+- The speed, the O(log n) time and the memory are measured or reasoned, and not proved.
+- Each misuse is checked at run time. Tests try a timer that the queue doesn't have and a negative
+  run, but not a full queue.
+- The texts of the failures are only tested, and so are the demo's devices. Those run generated
+  programs, none of which may crash the handheld or stop its clock.
+- Scripts release programs that import the package, including both examples above. One builds a
+  library that passes `OutOfRange`, `NoRoom` and `LoadError` on to all eight host languages, and
+  calls it from Python.
 
-The tests also run the built code, against a second plain list that's written apart from the
-proofs' one.
-- tests/model.tests compares each answer with it, over generated steps with many ties, pauses and
-  wraps, and as a queue grows past 90 timers. test/scattered.stet compares 20 million firings.
-  `stet run slow/bench_loads.stet` compares both of the loads above in full. It can take over a
-  minute, so it's run by hand.
-- tests/model.tests also compares saved bytes, rewinds, and the answers to damaged states.
-  tests/save_state.tests has fixed bytes, which would show a change to the format.
-- test/many_timers.stet compares a million timers' firings with a stable sort, and
-  test/many_saved.stet does so after a save and a load. test/many_paused.stet saves them paused.
-- small_heap.tests compares the two heaps with each other.
-- test/tickets.stet has a tie keep its order through more than 2^28 reschedulings in a small queue.
-  `stet run slow/large_tickets.stet` does so through 2^32 in a large one. It can take over a minute,
-  so it's run by hand.
+The tests also check the proved rules on the built code. They compare its answers and saved bytes
+with a second plain list, which is written apart from the proofs' one, and a million timers' firings
+with a stable sort.
 
-test/release.sh adds the package to a project of its own, and releases programs that make every call
-under `must only panic explicitly`. test/hosts.sh builds a library that passes each failure on, for
-all eight host languages, and calls it from Python.
+## Limits
+- A deadline has to be 0 to `max_delay` (2^31 - 1) cycles ahead. Otherwise the call fails with
+  `OutOfRange`, which says how far ahead it was.
+- `schedule_at` counts forward to the next time that the counter reads its cycle. So it refuses a
+  cycle that's up to 2^31 back, but may take an older one for a future one.
+- A handler that always sets itself again with no delay keeps the clock from moving, so your loop
+  around `advance` never ends.
+- An event can't own or borrow memory, so it holds no Text or List.
+- A timer is just a number, from 0 in the order of adding, and is tied to no queue. In another
+  queue, or a copy, it names the timer with that number.
+
+Three misuses are panics, and you can test for each one first. Asking changes nothing.
+
+| Misuse | The call is allowed if |
+|-|-|
+| A call is given a timer with a number that this queue hasn't reached. | `queue.has_timer(timer)` |
+| `add_timer` is called on a queue that has 2^32 - 1 timers. | `queue.can_add_timer()` |
+| `advance` is given a negative number of cycles. | `cycles >= 0` |
+
+If your program says `must only panic explicitly`, its release has to see that each call is allowed.
+The first example releases as it is, since it makes the queue and its timers where it uses them.
+Elsewhere, ask first, as in `if not queue.has_timer(timer) { panic("not set up") }`. One yes covers
+that timer for the rest of the function, and test/release.sh has whole programs that do this.
+
+`must not panic` rejects even a correct program. The build keeps some guards inside the queue, and
+although those are proved never to fail, that line can't use the queue's proofs. Put
+`claim never panics` on the function that makes your calls instead.
+
+### Speed and memory
+Scheduling, canceling, pausing, resuming and firing take O(log n) time, in a four-ary heap. A queue
+is fastest with up to 90 timers, pending or not. The 91st moves them all from a small heap to a
+large one, where a firing takes about twice as long.
+
+| Load, on one core of a 2.4 GHz Xeon | Firings | Time |
+|-|-|-|
+| 1,200 frames of a processor and 39 periodic devices, with 12 million moves and cancellations | 131 million | 1.7 s |
+| 48 timers at random deadlines, where each firing sets two | 60 million | 1.5 s |
+
+- Saving and loading take O(n log n) time. With a million timers pending, a save takes about 0.3 s,
+  and a load under 0.1 s.
+- A program that never pauses a timer pays nothing for pausing, if the compiler can see that. Where
+  it can't, as in one that loads states, work like that above takes 1 to 2% longer.
+- Now and then, a scheduling also passes over the whole heap. The small heap does that about once in
+  16 million schedulings, and also once in every 2^31 cycles or more. The large one sorts its
+  pending events about once in four billion. A save or a load counts as scheduling each pending
+  timer once.
+- A queue takes about 900 bytes, a list of its events, and 6 bytes for each timer. Past 90 timers,
+  it takes another 16 bytes for each. Its lists grow by doubling.
+- Each call of `schedule_in`, `schedule_at` and `advance` is inlined, so a great many make your
+  program large and your build slow. A table of opcodes with a scheduling in each of 1,000 arms has
+  taken 13 to 36 s to build. With those behind one function of your own, it takes under a second.
+
+## The byte format
+Every number is unsigned, 32 bits and little-endian. A state of T timers, of which P are pending and
+Q are paused, has this layout.
+
+| Offset | Bytes | What's there |
+|-|-|-|
+| 0 | 4 | The ASCII letters `EVQ1` if Q is 0, and otherwise `EVQ2` |
+| 4 | 4 | The counter |
+| 8 | 4 | T |
+| 12 | 4 | P |
+| 16 | 8P | For each pending timer, in firing order: its number, and then its cycles until due |
+| 16 + 8P | 8Q | For each paused timer, from the lowest number: its number, and then 2^31 plus its cycles left |
+| 16 + 8(P + Q) | 8(T - P - Q) | Zeros |
+
+A refused load fails with the first `LoadError` that applies.
+
+| Reason | When |
+|-|-|
+| `:not_a_save_state` | Neither EVQ1 nor EVQ2 is at the offset, or the offset is outside the buffer. |
+| `:cut_short` | From the offset, there are fewer than 16 bytes, or fewer than the state's own number of timers calls for. |
+| `:too_many_timers` | It has more timers than this queue. |
+| `:damaged` | It has more pending than timers, a timer that's listed twice or isn't below its own number of timers, a pending timer whose wait is 2^31 or more or is shorter than the one before, or padding that isn't zero. Or it's EVQ2, and its paused timers are out of order, or there are none. |
+
+There's no checksum, so damage that leaves a possible state goes unnoticed. A build from before
+timers could be paused reads and writes the same EVQ1, and refuses EVQ2 as not a save state.
+
+## Working on the package
+| Where | What's there |
+|-|-|
+| eventqueue.stet, vocabulary.stet | The public calls and their claims, and the words that those claims use |
+| deadlines.stet, small_heap.stet, large_heap.stet | The two heaps, and the move from one to the other |
+| pauses.stet, save_state.stet | The paused timers, and the bytes |
+| turns.stet, state_meaning.stet | What a heap and a state mean, for the claims |
+| proved.stet, proofs/ | The five rules in bold above, and the invariants and lemmas |
+| tests/, test/, and the .tests files | The tests and scripts, with their plain list in test/model |
+
+A change has to pass `stet prove --thorough` and `stet test --thorough --scripts`, and keep the
+rules in NOTES.md. Two more scripts can take over a minute each, so they're run by hand.
+`stet run slow/bench_loads.stet` compares both of the loads above with the plain list in full, and
+`stet run slow/large_tickets.stet` has a tie keep its order through 2^32 reschedulings. To time the
+loads, run `stet build bench/main.stet -o tmp/bench && tmp/bench`.

@@ -21,7 +21,36 @@ readme_example() {
 { echo 'must only panic explicitly'; echo; readme_example 1; } |
   expect_release '100 scanline' '200 sample' '200 scanline'
 
-readme_example 3 | expect_release '100 scanline' '200 scanline'
+# Functions that are given the queue ask first, as the README says to.
+expect_release '100 scanline' '200 scanline' <<'END'
+must only panic explicitly
+
+import handheld/eventqueue { EventQueue, Timer }
+
+type Event = scanline | sample
+
+fn add(edit queue: EventQueue<Event>, event: Event) -> Timer {
+  if not queue.can_add_timer() { panic("too many timers") }
+  queue.add_timer(event)
+}
+
+fn run(edit queue: EventQueue<Event>, scanline: Timer, edit cycles_left: Int) {
+  if not queue.has_timer(scanline) { panic("the scanline's timer is from another queue") }
+  if cycles_left < 0 { panic("the clock can't run backward") }
+
+  queue.schedule_in(scanline, 100)
+  while queue.advance(edit cycles_left) is some(event) {
+    Console.print("{queue.now} {event}")
+    if event is :scanline { queue.schedule_in(scanline, 100) }
+  }
+}
+
+fn main() {
+  var queue = EventQueue<Event>.new(), cycles_left = 250
+  scanline = add(edit queue, :scanline)
+  run(edit queue, scanline, edit cycles_left)
+}
+END
 
 # The example of saving runs as it's shown, once the project may use its file.
 readme_example 2 >src/main.stet
